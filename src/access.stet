@@ -69,3 +69,12 @@ pub Specs is row_ids.Table {
 }
 
 pub fn specs() -> sql.Writable<Specs, sql.Everyone> { Specs.rows() }
+
+pub type Items {}
+Items is tables.Shared { name = "item" }
+pub fn items() -> sql.Writable<Items, sql.Everyone> { Items.rows() }
+
+// An item has a ruling for each spec that has been in force since it was added.
+pub type Rulings {}
+Rulings is tables.Shared { name = "ruling" }
+pub fn rulings() -> sql.Writable<Rulings, sql.Everyone> { Rulings.rows() }

@@ -37,5 +37,35 @@ pub Migrations is db.Schema {
           entered_at timestamptz not null default now())
         """,
     ),
+    db.step(
+      "create_item",
+      """
+        create table item (
+          id bigserial primary key,
+          reference text not null unique,
+          title text not null,
+          aired_on date,
+          measured_on date not null,
+          loudness numeric(5, 2) not null,
+          loudness_uncertainty numeric(5, 2) not null check (loudness_uncertainty >= 0),
+          true_peak numeric(5, 2) not null,
+          peak_uncertainty numeric(5, 2) not null check (peak_uncertainty >= 0),
+          status text not null default 'measured'
+            check (status in ('measured', 'queued', 'retrying', 'given_up')))
+        """,
+    ),
+    db.step(
+      "create_ruling",
+      """
+        create table ruling (
+          item_id bigint not null references item,
+          spec_id bigint not null references spec,
+          verdict text not null
+            check (verdict in ('compliant', 'noncompliant', 'pending', 'failed', 'given_up')),
+          was_requeued boolean not null,
+          primary key (item_id, spec_id));
+        create index ruling_by_verdict on ruling (verdict, spec_id, item_id)
+        """,
+    ),
   ]
 }

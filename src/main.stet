@@ -12,10 +12,12 @@ import server/http
 import ./access { Role }
 import ./accounts
 import ./database
+import ./items
 import ./specs
 
 fn add_routes(edit router: http.Router<Text>) {
   accounts.add_routes(edit router)
+  items.add_routes(edit router)
   specs.add_routes(edit router)
   router.health("/healthz", () => true)
 }

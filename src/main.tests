@@ -37,6 +37,20 @@ fn enter_spec(
   client.post("/specs", "\{\"name\":\"House\",\"limits\":{limits}}")
 }
 
+fn reading(loudness: Str, peak: Str = "-6") -> Text {
+  "\{\"loudness\":{loudness},\"loudness_uncertainty\":0.1,"
+    + "\"true_peak\":{peak},\"peak_uncertainty\":0.2}"
+}
+
+fn item(reference: Str, loudness: Str, peak: Str = "-6", aired_on: Str = "2020-01-01") -> Text {
+  "\{\"reference\":\"{reference}\",\"title\":\"The {reference}\",\"aired_on\":\"{aired_on}\","
+    + "\"measured_on\":\"2021-06-01\",\"reading\":{reading(loudness, peak)}}"
+}
+
+fn add_items(new: [Text], client: TestClient = admin()) -> Reply {
+  client.post("/items", "\{\"items\":[{new.join(",")}]}")
+}
+
 // ## Accounts
 
 test "only an admin hands out tokens, and a new token ends the last one" {
@@ -67,5 +81,31 @@ test "a spec's numbers are whole hundredths, in range" {
     expect enter_spec("-1000").status() == 400
     expect enter_spec("-23", "-0.01").status() == 400
     expect enter_spec("-999.99", "999.99", "999.99").status() == 201
+  })
+}
+
+// ## Items
+
+test "a new item is judged by the spec in force" {
+  with_server(() => {
+    expect add_items([item("news", "-23")]).status() == 409
+    _ = enter_spec("-23")
+    added = add_items([item("news", "-23"), item("advert", "-18"), item("film", "-23", "0.5")])
+    expect added.int_at("added") == 3
+    expect test_db.rows("select string_agg(verdict, ' ' order by item_id) from ruling")[0][0]
+      == "compliant noncompliant noncompliant"
+  })
+}
+
+test "a batch is refused whole if it repeats a reference, or isn't an engineer's" {
+  with_server(() => {
+    _ = enter_spec("-23")
+    _ = add_items([item("news", "-23")])
+    repeated = add_items([item("film", "-23"), item("news", "-20")])
+    expect repeated.status() == 409 and repeated.contains("items[1]")
+    expect add_items([item("film", "-23"), item("film", "-20")]).status() == 409
+    expect add_items([item("film", "-23")], add_account("sam", "staff")).status() == 403
+    expect add_items([]).status() == 400
+    expect test_db.rows("select id from item").size == 1
   })
 }

@@ -11,6 +11,12 @@ import ./loudness { Limits }
 
 pub fn add_routes(edit router: http.Router<Text>) { router.change("POST /specs", enter_spec) }
 
+pub data SpecLimits is Row { id: Int, limits: Limits }
+
+pub fn in_force(edit tx: Tx) -> SpecLimits? {
+  tx.one<SpecLimits>("select * from {access.specs()} order by id desc limit 1")
+}
+
 type Name = Text where 1 <= it.char_count() <= 200
 
 data NewSpec is Json { name: Name, limits: Limits }
