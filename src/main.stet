@@ -13,11 +13,13 @@ import ./access { Role }
 import ./accounts
 import ./database
 import ./items
+import ./search
 import ./specs
 
 fn add_routes(edit router: http.Router<Text>) {
   accounts.add_routes(edit router)
   items.add_routes(edit router)
+  search.add_routes(edit router)
   specs.add_routes(edit router)
   router.health("/healthz", () => true)
 }

@@ -51,6 +51,18 @@ fn add_items(new: [Text], client: TestClient = admin()) -> Reply {
   client.post("/items", "\{\"items\":[{new.join(",")}]}")
 }
 
+fn find(filter: Str, more: Str = "") -> Reply {
+  admin().get("/items?filter={filter.percent_encode()}{more}")
+}
+
+// One field of each item on a page, with spaces between.
+fn listed(page: Reply, field: Str) -> Text {
+  List.filled_by(page.int_at("items.size"), at => page.text_at("items.{at}.{field}")).join(" ")
+}
+
+fn references(filter: Str) -> Text { listed(find(filter), "reference") }
+fn verdicts(filter: Str = "") -> Text { listed(find(filter), "verdict") }
+
 // ## Accounts
 
 test "only an admin hands out tokens, and a new token ends the last one" {
@@ -92,8 +104,7 @@ test "a new item is judged by the spec in force" {
     _ = enter_spec("-23")
     added = add_items([item("news", "-23"), item("advert", "-18"), item("film", "-23", "0.5")])
     expect added.int_at("added") == 3
-    expect test_db.rows("select string_agg(verdict, ' ' order by item_id) from ruling")[0][0]
-      == "compliant noncompliant noncompliant"
+    expect verdicts() == "compliant noncompliant noncompliant"
   })
 }
 
@@ -107,5 +118,48 @@ test "a batch is refused whole if it repeats a reference, or isn't an engineer's
     expect add_items([item("film", "-23")], add_account("sam", "staff")).status() == 403
     expect add_items([]).status() == 400
     expect test_db.rows("select id from item").size == 1
+  })
+}
+
+// ## Searches
+
+test "staff search by verdict, spec, date and reading" {
+  with_server(() => {
+    expect references("") == ""
+    _ = enter_spec("-23")
+    _ = add_items([
+      item("news", "-23", aired_on: "2019-12-31"),
+      item("advert", "-18", aired_on: "2020-01-01"),
+      item("film", "-23.5", aired_on: "2020-01-02"),
+    ])
+
+    expect references(`verdict = "compliant"`) == "news film"
+    expect references(`verdict = "compliant" and aired_on >= 2020-01-01`) == "film"
+    expect references(`spec_name = "House" and measured_on = 2021-06-01`) == "news advert film"
+    expect references("spec_id = 2") == ""
+    expect references(`loudness < -23.49 or title contains "ADV"`) == "advert film"
+    expect add_account("sam", "staff").get("/items").int_at("items.size") == 3
+    expect anonymous().get("/items").status() == 401
+
+    first = find("", "&sort=-aired_on&limit=2")
+    expect listed(first, "reference") == "film advert"
+    expect listed(find("", "&sort=-aired_on&after={first.text_at("next")}"), "reference") == "news"
+  })
+}
+
+test "a search that can't be meant is refused, and not answered with nothing" {
+  with_server(() => {
+    _ = enter_spec("-23")
+    filter = each(
+      `verdict = "non-compliant"`,
+      `id > 0 and not "Compliant" = verdict`,
+      `verdict in ("failed", "given up")`,
+      "colour = 1",
+      "^id = 1",
+      "aired_on > 3",
+      "verdict =",
+    )
+
+    expect find(filter).status() == 400
   })
 }
