@@ -2,12 +2,14 @@
 import server/db
 import server/idempotency_sql
 import server/jobs_sql
+import ./access
 
 pub type Migrations {}
 
 // At startup the server runs any of these that it hasn't run before. To change a table, add a step
 // at the end, and never edit one that has run.
 pub Migrations is db.Schema {
+  plain = access.plain_tables
   steps = [
     // Another app has another id, so neither starts on the other's database. Only change it if you
     // copy this project to begin a new app.
@@ -67,5 +69,6 @@ pub Migrations is db.Schema {
         create index ruling_by_verdict on ruling (verdict, spec_id, item_id)
         """,
     ),
+    db.step("count_requeued", "alter table spec add requeued bigint not null default 0"),
   ]
 }

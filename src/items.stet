@@ -39,6 +39,7 @@ fn add_items(_: Engineer, edit tx: Tx, batch: Batch) -> Created<Added> {
     fail error.conflict("The reference of items[{at}] is already in use.", code: "reference_taken")
   }
 
+  // The insert has to come first: it waits for a change of spec, and holds off the next.
   spec = specs.in_force(edit tx) else fail error.conflict("Enter a spec first.", code: "no_spec")
   references = batch.items.map(new => copy new.reference)
   added = tx.all<Item>("select * from {access.items()} where reference = any({references})")

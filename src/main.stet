@@ -39,9 +39,10 @@ fn main() {
   // Check the settings first, since a migration can't be undone.
   http_config.validate(host)
 
-  // Transactions behave as if they ran one at a time, across all copies of the server. So what a
-  // handler has checked is still true when it commits.
-  var opened = db.open_from_settings(db.all_serializable())
+  // A change of spec reads every item, so if it were serializable, any measurement that was saved
+  // meanwhile could restart it. It locks the archive instead (`changeover.lock_archive`).
+  var opened =
+    db.open_from_settings(db.all_read_committed(), plain: db.plain_of<database.Migrations>)
   opened.migrate<database.Migrations>()
 
   // Up to four cores serve requests. They share what's created above, and the database's

@@ -1,6 +1,7 @@
 // These tests run the real server beside an empty database, on a simulated network and clock.
 import json
 import keys { FakeKeys }
+import tasks
 import server/db { Schema }
 import server/scenarios { Reply, TestClient, anonymous, as_user }
 import server/test_db
@@ -161,5 +162,60 @@ test "a search that can't be meant is refused, and not answered with nothing" {
     )
 
     expect find(filter).status() == 400
+  })
+}
+
+// ## Changes of spec
+
+test "a change requeues what could flip, and the rest keep their verdicts" {
+  with_server(() => {
+    _ = enter_spec("-23")
+    _ = add_items([
+      item("news", "-23.5"),    // compliant under both
+      item("drama", "-22.5"),   // only under the old
+      item("poem", "-24.5"),    // only under the new
+      item("match", "-23.05"),  // under both as measured, but perhaps not in truth
+      item("advert", "-18"),    // under neither
+    ])
+
+    expect enter_spec("-24").int_at("requeued") == 3
+    expect references("was_requeued") == "drama poem match"
+    expect verdicts() == "compliant pending pending pending noncompliant"
+    expect verdicts("spec_id = 1") == "compliant compliant noncompliant compliant noncompliant"
+  })
+}
+
+test "an item that waits for its measurement isn't made compliant by the next spec" {
+  with_server(() => {
+    _ = enter_spec("-23")
+    _ = add_items([item("poem", "-24.5")])
+    expect enter_spec("-24").int_at("requeued") == 1
+    expect enter_spec("-24", "2").int_at("requeued") == 0
+    expect verdicts("spec_id >= 1") == "noncompliant pending pending"
+  })
+}
+
+test "a spec that's sent again is entered once, even if a reply is lost" {
+  with_server(() => {
+    _ = enter_spec("-23")
+    _ = add_items([item("poem", "-24.5")])
+    client = admin().with_header("idempotency-key", "k")
+    _ = simulate(only: [:lost_reply], () => enter_spec("-24", client: client))
+    expect enter_spec("-24", client: client).int_at("requeued") == 1
+    expect verdicts("spec_id >= 1") == "noncompliant pending"
+  })
+}
+
+test "two specs and an item that arrive together take turns" {
+  with_server(() => {
+    _ = enter_spec("-23")
+    _ = add_items([item("poem", "-24.5")])
+    statuses = simulate(only: [], () => tasks.map_index(3, at => {
+      if at == 1 { add_items([item("news", "-23.5")]).status() } else { enter_spec("-24").status() }
+    }))
+
+    expect statuses.all(status => status == 201)
+    expect verdicts() == "pending compliant"
+    expect references("was_requeued and spec_id >= 1") == "poem"
   })
 }

@@ -7,25 +7,47 @@ import server/row
 import server/row_ids { Id }
 import server/verbs { Verbs }
 import ./access { Engineer, Specs }
+import ./changeover
 import ./loudness { Limits }
+import ./recheck { Spec }
 
-pub fn add_routes(edit router: http.Router<Text>) { router.change("POST /specs", enter_spec) }
+pub fn add_routes(edit router: http.Router<Text>) {
+  // This reads the whole archive.
+  router.with(http.Options { time_limit: 30m, cpu: 60s }, group => {
+    group.change("POST /specs", enter_spec)
+  })
+}
 
-pub data SpecLimits is Row { id: Int, limits: Limits }
-
-pub fn in_force(edit tx: Tx) -> SpecLimits? {
-  tx.one<SpecLimits>("select * from {access.specs()} order by id desc limit 1")
+pub fn in_force(edit tx: Tx) -> Spec? {
+  tx.one<Spec>("select * from {access.specs()} order by id desc limit 1")
 }
 
 type Name = Text where 1 <= it.char_count() <= 200
 
 data NewSpec is Json { name: Name, limits: Limits }
-data Spec is Json, Row { id: Id<Specs>, name: Text, limits: Limits, entered_at: Moment }
 
-fn enter_spec(_: Engineer, edit tx: Tx, new: NewSpec) -> Created<Spec> {
-  Created(row.required(tx.execute_one<Spec>("""
+data Entered is Json, Row {
+  id: Id<Specs>,
+  name: Text,
+  limits: Limits,
+  entered_at: Moment,
+  requeued: Int,
+}
+
+fn enter_spec(_: Engineer, edit tx: Tx, new: NewSpec) -> Created<Entered> {
+  changeover.lock_archive(edit tx)
+  replaced = in_force(edit tx)
+  spec = row.required(tx.execute_one<Spec>("""
     insert into {access.specs()} (name, target, tolerance, peak_ceiling)
     values ({new.name}, {new.limits.target}, {new.limits.tolerance}, {new.limits.peak_ceiling})
     returning *
-    """)))
+    """))
+
+  // The archive is empty until it has a spec.
+  if replaced is some(before) {
+    requeued = changeover.compare_archive(edit tx, before.limits, spec)
+    tx.execute("update {access.specs()} set requeued = {requeued} where id = {spec.id}")
+  }
+
+  Created(row.required(tx.find<Entered>(access.specs(), spec.id)))
 }

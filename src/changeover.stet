@@ -1,0 +1,33 @@
+// Moves the whole archive from one spec to the next, in the transaction that enters the spec. So
+// nobody sees an archive that's half compared.
+import server/db { Tx }
+import ./access
+import ./loudness { Limits }
+import ./recheck { Item, Spec }
+
+const batch_size = 5000
+
+// Keeps every other write to the archive waiting until the commit, and lets searches go on. Those
+// writes have to lock or write an item before they read a spec or a ruling.
+pub fn lock_archive(edit tx: Tx) { tx.execute("lock table item in exclusive mode") }
+
+// Gives each item its ruling under `after`, and returns how many were requeued. Call it with the
+// archive locked.
+pub fn compare_archive(edit tx: Tx, before: Limits, after: Spec) -> Int {
+  var last_id = 0, requeued = 0
+  loop {
+    items = tx.all<Item>(
+      "select * from {access.items()} where id > {last_id} order by id limit {batch_size}"
+    )
+
+    last_id = items.last()?.id else return requeued
+    carried = items.map(item => item.carry_over(before, after))
+    _ = tx.insert_all(access.rulings(), carried.map(each => each.ruling))
+    queue(edit tx, carried.filter(each => each.needs_queuing).map(each => each.ruling.item_id))
+    requeued += carried.count(each => each.ruling.was_requeued)
+  }
+}
+
+fn queue(edit tx: Tx, ids: [Int]) {
+  tx.execute("update {access.items()} set status = 'queued' where id = any({ids})")
+}
