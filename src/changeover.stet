@@ -29,5 +29,10 @@ pub fn compare_archive(edit tx: Tx, before: Limits, after: Spec) -> Int {
 }
 
 fn queue(edit tx: Tx, ids: [Int]) {
-  tx.execute("update {access.items()} set status = 'queued' where id = any({ids})")
+  tx.execute("""
+    update {access.items()}
+    set status = 'queued', due_at = now(), times_queued = times_queued + 1, failures = 0,
+      last_error = null
+    where id = any({ids})
+    """)
 }

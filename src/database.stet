@@ -70,5 +70,18 @@ pub Migrations is db.Schema {
         """,
     ),
     db.step("count_requeued", "alter table spec add requeued bigint not null default 0"),
+    db.step(
+      "track_measurements",
+      """
+        alter table item
+          add times_queued bigint not null default 0,
+          add failures bigint not null default 0,
+          add last_error text,
+          add due_at timestamptz,
+          add constraint due_while_queued
+            check ((due_at is not null) = (status in ('queued', 'retrying')));
+        create index item_by_due_at on item (due_at, id) where due_at is not null
+        """,
+    ),
   ]
 }

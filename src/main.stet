@@ -2,7 +2,6 @@
 // copies can share the database. NOTES.md has the rules that must always hold, and README.md says
 // how each is checked.
 
-import cores
 import keys
 import settings
 import system
@@ -13,14 +12,17 @@ import ./access { Role }
 import ./accounts
 import ./database
 import ./items
+import ./measuring
+import ./meter { Meter }
 import ./search
 import ./specs
 
-fn add_routes(edit router: http.Router<Text>) {
+fn add_routes(edit router: http.Router<Text>, meter: Meter) {
   accounts.add_routes(edit router)
   items.add_routes(edit router)
   search.add_routes(edit router)
   specs.add_routes(edit router)
+  router.background(() => measuring.run(meter))
   router.health("/healthz", () => true)
 }
 
@@ -34,6 +36,7 @@ fn main() {
     fail config.invalid("ADMIN_TOKEN", "it's under 16 bytes, so it could be guessed")
   }
 
+  the_meter = meter.from_settings()
   http_config = http.Config { max_body: 65_536, staff_role: Int(Role.admin) }
 
   // Check the settings first, since a migration can't be undone.
@@ -45,19 +48,14 @@ fn main() {
     db.open_from_settings(db.all_read_committed(), plain: db.plain_of<database.Migrations>)
   opened.migrate<database.Migrations>()
 
-  // Up to four cores serve requests. They share what's created above, and the database's
-  // connections. Each has its own copy of anything that's created inside this call
-  // (`stet doc SERVICE.cores`).
-  cores.each(config.core_count(port), _ => {
-    with Db = opened {
-      http.serve(
-        host,
-        port,
-        http_config,
-        request => access.sign_in(request, admin_token),
-        http.json_errors,
-        add_routes,
-      )
-    }
-  })
+  with Db = opened {
+    http.serve(
+      host,
+      port,
+      http_config,
+      request => access.sign_in(request, admin_token),
+      http.json_errors,
+      router => add_routes(edit router, the_meter),
+    )
+  }
 }

@@ -3,7 +3,10 @@ import json
 import keys { FakeKeys }
 import tasks
 import server/db { Schema }
-import server/scenarios { Reply, TestClient, anonymous, as_user }
+import server/scenarios {
+  FakeResponse, PeerRequest, Peers, Reply, TestClient, anonymous, as_user, becomes_true, kill,
+  peer_address, set_peer, start, wait,
+}
 import server/test_db
 
 with scenarios
@@ -14,7 +17,40 @@ const admin_token: Str = "the admin's token for tests"
 with Keys, KeyChecks =
   FakeKeys.with_keys([("DATABASE_URL", "".bytes), ("ADMIN_TOKEN", admin_token.bytes)])
 
-fn with_server(scene: fn()) { test_db.run(main, database.Migrations.steps, scene) }
+// It answers as the test says, and takes an hour over a program that the test hasn't mentioned.
+shared type FakeMeter { answers: Map<Text, FakeResponse> = Map(), orders: List<PeerRequest> = [] }
+
+FakeMeter is Peers {
+  fn respond(edit self, request: PeerRequest) -> FakeResponse {
+    expect request.route is ["POST", "measurements"]
+    expect request.header("authorization") == "Bearer meter-token"
+    @orders.push(request)
+    @answers.get(request.text_at("reference")) else FakeResponse { delay_ms: 3_600_000 }
+  }
+}
+
+fn FakeMeter.answer(edit self, reference: Str, body: Str, status: Int = 200, delay: Duration = 0s) {
+  @answers[reference] = FakeResponse { status, body, delay_ms: delay.ms() }
+}
+
+with Peers = FakeMeter {}
+
+fn with_server(meter_timeout: Duration = 1h, scene: fn()) {
+  settings: [Str] = [
+    "METER_URL={peer_address("meter")}",
+    "METER_TOKEN=meter-token",
+    "METER_TIMEOUT={meter_timeout.seconds()}s",
+  ]
+
+  test_db.run(main, database.Migrations.steps, settings: settings, scene)
+}
+
+// Time passes quickest while the server is off.
+fn restart_after(pause: Duration) {
+  kill()
+  wait(pause)
+  start([])
+}
 
 fn with_token(name: Str, token: Str) -> TestClient {
   as_user(name).with_header("authorization", "Bearer {token}")
@@ -217,5 +253,152 @@ test "two specs and an item that arrive together take turns" {
     expect statuses.all(status => status == 201)
     expect verdicts() == "pending compliant"
     expect references("was_requeued and spec_id >= 1") == "poem"
+  })
+}
+
+// ## Measurements
+
+fn come_to_be(expected: Str, filter: Str = "") -> Bool {
+  becomes_true(45s, () => verdicts(filter) == expected)
+}
+
+// Spec 2 requeues one item, whose stored reading it would accept.
+fn requeue_poem() {
+  _ = enter_spec("-23")
+  _ = add_items([item("poem", "-24.5")])
+  expect enter_spec("-24").int_at("requeued") == 1
+}
+
+fn give_up_on_poem() {
+  Peers.answer("poem", "", status: 500)
+  requeue_poem()
+  for _ in 0..5 {
+    wait(2s)
+    restart_after(5h)
+  }
+
+  expect come_to_be("given_up")
+}
+
+test "only what's requeued is measured, once, and its new reading decides" {
+  with_server(() => {
+    Peers.answer("drama", reading("-23.2"))
+    Peers.answer("poem", reading("-24.5", "0.3"))
+    _ = enter_spec("-23")
+    _ = add_items([item("news", "-23.5"), item("drama", "-22.5"), item("poem", "-24.5")])
+    _ = enter_spec("-24")
+    expect come_to_be("compliant compliant noncompliant")
+    expect references("measured_on = 2027-03-01 and loudness = -23.2") == "drama"
+    expect verdicts("spec_id = 1") == "compliant compliant noncompliant"
+    wait(1m)
+    expect Peers.orders.map(order => order.text_at("reference")).sorted() == ["drama", "poem"]
+  })
+}
+
+test "an answer that isn't a reading is a failure, and the next try can mend it" {
+  with_server(() => {
+    match each(0..5) {
+      0 => Peers.answer("poem", reading("-24.5"), status: 404)
+      1 => Peers.answer("poem", `{"loudness":-24.5}`)
+      2 => Peers.answer("poem", reading("-24.505"))
+      3 => Peers.answer("poem", reading("-24.5").replace("0.1", "-0.1"))
+      else => set_peer("meter", :down)
+    }
+
+    requeue_poem()
+    expect come_to_be("failed")
+    Peers.answer("poem", reading("-24.5"))
+    set_peer("meter", :ok)
+    wait(1m)
+    expect come_to_be("compliant")
+  })
+}
+
+test "the delays grow, and the sixth failure is the last" {
+  with_server(() => {
+    Peers.answer("poem", "", status: 500)
+    requeue_poem()
+    wait(2s)
+    for tried, delay in [1m, 4m, 16m, 64m, 256m] {
+      expect verdicts() == "failed"
+      restart_after(delay - 10s)
+      expect becomes_true(15s, () => Peers.orders.size == tried + 2)
+      expect delay <= Peers.orders[tried + 1].at - Peers.orders[tried].at <= delay + 2s
+      wait(1s)
+    }
+
+    restart_after(100h)
+    wait(30s)
+    expect verdicts() == "given_up" and Peers.orders.size == 6
+  })
+}
+
+test "an item that was given up stays so under a lenient spec, until a change requeues it" {
+  with_server(() => {
+    give_up_on_poem()
+    expect enter_spec("-24", "5").int_at("requeued") == 0
+    expect verdicts("spec_id >= 2") == "given_up given_up"
+
+    Peers.answer("poem", reading("-24.5"))
+    expect enter_spec("-16").int_at("requeued") == 1
+    expect come_to_be("compliant compliant noncompliant", "spec_id >= 2")
+    expect Peers.orders[5].header("idempotency-key") == Peers.orders[0].header("idempotency-key")
+    expect Peers.orders[6].header("idempotency-key") != Peers.orders[0].header("idempotency-key")
+  })
+}
+
+test "one long measurement serves two changes, and each judges it by its own limits" {
+  with_server(() => {
+    Peers.answer("poem", reading("-24.5"), delay: 3m)
+    requeue_poem()
+    wait(5s)
+    expect enter_spec("-23").int_at("requeued") == 1
+    wait(3m)
+    expect verdicts("spec_id >= 2") == "compliant noncompliant" and Peers.orders.size == 1
+  })
+}
+
+test "a meter that never answers is a failure" {
+  with_server(meter_timeout: 10s, () => {
+    requeue_poem()
+    expect come_to_be("failed")
+  })
+}
+
+test "a measurement that's saved as the spec changes reaches both specs" {
+  with_server(() => {
+    Peers.answer("poem", reading("-24.5"), delay: 2s)
+    requeue_poem()
+    expect becomes_true(5s, () => Peers.orders.size == 1)
+    simulate(only: [], () => {
+      wait(Peers.orders[0].at + 2s - Clock.now())
+      expect enter_spec("-24", "2").status() == 201
+    })
+
+    expect come_to_be("compliant compliant", "spec_id >= 2")
+  })
+}
+
+test "whatever fails, a change happens whole, and its measurement isn't lost" {
+  set_time_limit(5m)
+  with_server(meter_timeout: 10s, () => {
+    Peers.answer("poem", reading("-25.5"))
+    _ = enter_spec("-23")
+    _ = add_items([item("poem", "-24.5"), item("news", "-23.5")])
+    client = admin().with_header("idempotency-key", "k")
+    simulate(() => {
+      _ = enter_spec("-24", client: client)
+      wait(1s)
+    })
+
+    expect becomes_true(2m, () => enter_spec("-24", client: client).end is :status(201))
+    expect becomes_true(30m, () => {
+      shown = verdicts()
+      expect shown is "pending compliant" | "failed compliant" | "noncompliant compliant"
+      shown == "noncompliant compliant"
+    })
+
+    expect test_db.rows("select id from spec").size == 2
+    expect Set.of(Peers.orders.map(order => order.header("idempotency-key"))).size == 1
   })
 }

@@ -1,8 +1,11 @@
-// The rules for an item's verdict, and for what a change of spec does to it.
+// The rules for an item: its verdict, and what a change of spec or a measurement does to it.
 // Nothing here reaches the database.
 import json { Json }
 import sql { Row }
+import time { Date }
 import ./loudness { Limits, Reading }
+
+// ## Verdicts
 
 // How an item's latest measurement stands. Unless it's `measured`, its reading is in doubt.
 pub type Status = measured | queued | retrying | given_up
@@ -32,6 +35,8 @@ pub fn Item.verdict(self, limits: Limits) -> Verdict {
 // An item's verdict under one spec.
 pub data Ruling is Row { item_id: Int, spec_id: Int, verdict: Verdict, was_requeued: Bool }
 
+// ## A change of spec
+
 // `needs_queuing` is false of a requeued item that's in the queue already. A reading doesn't depend
 // on the spec, so one measurement serves both changes.
 pub data Carried { ruling: Ruling, needs_queuing: Bool }
@@ -55,4 +60,64 @@ pub fn Item.carry_over(self, before: Limits, after: Spec) -> Carried {
     ruling: Ruling { item_id: @id, spec_id: after.id, verdict, was_requeued },
     needs_queuing,
   }
+}
+
+// ## Measurements
+
+// How long to wait after this many failures in a row, or none if it's time to give up.
+table delay_after(failures: Int) -> Duration? {
+  1    => 1m
+  2    => 4m
+  3    => 16m
+  4    => 64m
+  5    => 256m
+  else => none
+}
+
+claim every failures: Int {
+  if delay_after(failures) is some(delay) and delay_after(failures + 1) is some(next) {
+    0s < delay < next
+  }
+}
+
+// An item, with how its measurement is going. `due_at` is the time of its next try.
+pub data Progress is Row {
+  item: Item,
+  reference: Text,
+  measured_on: Date,
+  failures: Size,
+  last_error: Text?,
+  due_at: Moment?,
+}
+
+pub fn Progress.after_reading(self, reading: Reading, now: Moment) -> Progress {
+  claim result.item == Item { id: @item.id, reading, status: :measured } and result.due_at is none
+
+  Progress {
+    ..self,
+    item: Item { ..@item, reading, status: :measured },
+    measured_on: time.date(now),
+    failures: 0,
+    last_error: none,
+    due_at: none,
+  }
+}
+
+pub fn Progress.after_failure(self, why: Str, now: Moment) -> Progress {
+  claim result.failures == @failures + 1 and result.item.reading == @item.reading
+  claim if result.failures < 6 {
+    result.item.status == :retrying
+      and delay_after(result.failures) is some(delay)
+      and result.due_at == now + delay
+  } else {
+    result.item.status == :given_up and result.due_at is none
+  }
+
+  // No spec, however lenient, calls it compliant.
+  claim every limits: Limits { result.item.verdict(limits) is :failed | :given_up }
+
+  failures = @failures + 1
+  due_at = delay_after(failures).map(delay => now + delay)
+  item = Item { ..@item, status: if due_at is none { :given_up } else { :retrying } }
+  Progress { ..self, item, failures, last_error: copy why, due_at }
 }

@@ -1,0 +1,57 @@
+// Has the meter measure each item that's due. The queue is the items themselves, so an item can't
+// be in it twice.
+import server/db { Tx }
+import server/jobs
+import server/jobs_sql
+import ./access
+import ./meter { Answer, Meter }
+import ./recheck { Item, Progress, Spec }
+
+pub fn run(meter: Meter) {
+  jobs_sql.run_due(
+    "measurements",
+    () => access.items().where("due_at is not null"),
+    "due_at",
+    once_per: "times_queued",
+    begin,
+    job => meter.measure(job.value, job.idempotency_key),
+    save,
+    jobs.Options {
+      max_concurrent: meter.slots,
+      max_concurrent_per_owner: meter.slots,
+      try_timeout: meter.timeout + 1m,
+    },
+  )
+}
+
+// A try that this server's own crash cut short is made again, and isn't held against the item.
+fn begin(edit _: Tx, due: Progress, _was_cut_short: Bool) -> Text? { copy due.reference }
+
+fn save(edit tx: Tx, found: Progress?, answer: Answer) {
+  before = found else panic("items are never deleted")
+  after = match answer {
+    :measured(reading) => before.after_reading(reading, Clock.now())
+    :failed(why) => before.after_failure(why, Clock.now())
+  }
+
+  tx.save(access.items(), before, after)
+  update_open_rulings(edit tx, after.item)
+  if after.item.status == :given_up {
+    tx.log_after_commit("gave up measuring item {after.item.id} after {after.failures} failures")
+  }
+}
+
+// Every spec that has waited for this measurement gets its outcome. Earlier verdicts stand.
+fn update_open_rulings(edit tx: Tx, item: Item) {
+  waiting = tx.all<Spec>("""
+    select spec.* from {access.rulings()} join {access.specs()} on spec.id = ruling.spec_id
+    where ruling.item_id = {item.id} and ruling.verdict not in ('compliant', 'noncompliant')
+    """)
+
+  for spec in waiting {
+    tx.must_change("""
+      update {access.rulings()} set verdict = {item.verdict(spec.limits)}
+      where item_id = {item.id} and spec_id = {spec.id}
+      """)
+  }
+}
