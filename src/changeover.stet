@@ -3,6 +3,7 @@
 import server/db { Tx }
 import ./access
 import ./loudness { Limits }
+import ./measuring
 import ./recheck { Item, Spec }
 
 const batch_size = 5000
@@ -23,16 +24,8 @@ pub fn compare_archive(edit tx: Tx, before: Limits, after: Spec) -> Int {
     last_id = items.last()?.id else return requeued
     carried = items.map(item => item.carry_over(before, after))
     _ = tx.insert_all(access.rulings(), carried.map(each => each.ruling))
-    queue(edit tx, carried.filter(each => each.needs_queuing).map(each => each.ruling.item_id))
+    to_queue = carried.filter(each => each.needs_queuing).map(each => each.ruling.item_id)
+    measuring.queue(edit tx, to_queue)
     requeued += carried.count(each => each.ruling.was_requeued)
   }
-}
-
-fn queue(edit tx: Tx, ids: [Int]) {
-  tx.execute("""
-    update {access.items()}
-    set status = 'queued', due_at = now(), times_queued = times_queued + 1, failures = 0,
-      last_error = null
-    where id = any({ids})
-    """)
 }

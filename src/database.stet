@@ -83,5 +83,6 @@ pub Migrations is db.Schema {
         create index item_by_due_at on item (due_at, id) where due_at is not null
         """,
     ),
+    db.step("index_given_up", "create index item_given_up on item (id) where status = 'given_up'"),
   ]
 }

@@ -11,6 +11,7 @@ import server/http
 import ./access { Role }
 import ./accounts
 import ./database
+import ./given_up
 import ./items
 import ./measuring
 import ./meter { Meter }
@@ -19,6 +20,7 @@ import ./specs
 
 fn add_routes(edit router: http.Router<Text>, meter: Meter) {
   accounts.add_routes(edit router)
+  given_up.add_routes(edit router)
   items.add_routes(edit router)
   search.add_routes(edit router)
   specs.add_routes(edit router)

@@ -402,3 +402,30 @@ test "whatever fails, a change happens whole, and its measurement isn't lost" {
     expect Set.of(Peers.orders.map(order => order.header("idempotency-key"))).size == 1
   })
 }
+
+// ## Reports
+
+test "what's given up is reported, and an engineer can have it tried again" {
+  with_server(() => {
+    give_up_on_poem()
+    _ = add_items([item("news", "-23.5")])
+    (sam, eve) = (add_account("sam", "staff"), add_account("eve", "engineer"))
+    expect listed(sam.get("/given-up"), "reference") == "poem"
+    expect listed(sam.get("/given-up"), "last_error") == "the meter answered 500"
+    expect anonymous().get("/given-up").status() == 401
+
+    path = each("/given-up/1/retry", "/given-up/retry")
+    expect sam.post(path, "").status() == 403
+    expect eve.post("/given-up/2/retry", "").status() == 404
+    Peers.answer("poem", "", status: 500, delay: 5s)
+    expect eve.post(path, "").int_at("retried") == 1
+    expect verdicts() == "pending compliant" and listed(sam.get("/given-up"), "id") == ""
+    expect eve.post("/given-up/retry", "").int_at("retried") == 0
+
+    // It has a fresh set of tries, so one more failure isn't the end.
+    expect come_to_be("failed compliant")
+    Peers.answer("poem", reading("-24.5"))
+    restart_after(1m)
+    expect come_to_be("compliant compliant")
+  })
+}

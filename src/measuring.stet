@@ -7,6 +7,16 @@ import ./access
 import ./meter { Answer, Meter }
 import ./recheck { Item, Progress, Spec }
 
+// Gives each of these items a fresh set of tries, beginning now.
+pub fn queue(edit tx: Tx, ids: [Int]) {
+  tx.execute("""
+    update {access.items()}
+    set status = 'queued', due_at = now(), times_queued = times_queued + 1, failures = 0,
+      last_error = null
+    where id = any({ids})
+    """)
+}
+
 pub fn run(meter: Meter) {
   jobs_sql.run_due(
     "measurements",
