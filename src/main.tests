@@ -429,3 +429,18 @@ test "what's given up is reported, and an engineer can have it tried again" {
     expect come_to_be("compliant compliant")
   })
 }
+
+test "staff see each spec, newest first, and how its recheck is going" {
+  with_server(() => {
+    requeue_poem()
+    _ = add_items([item("news", "-23.5"), item("film", "-24")])
+    sam = add_account("sam", "staff")
+    expect listed(sam.get("/specs"), "id") == "2 1"
+    expect listed(sam.get("/specs"), "requeued") == "1 0"
+    expect sam.get("/specs/2").json_at("verdicts")
+      == `{"compliant":2,"noncompliant":0,"pending":1,"failed":0,"given_up":0}`
+    expect sam.get("/specs/1").int_at("verdicts.noncompliant") == 1
+    expect sam.get("/specs/3").status() == 404
+    expect anonymous().get(each("/specs", "/specs/1")).status() == 401
+  })
+}

@@ -1,17 +1,22 @@
 // Engineers enter delivery specs. The latest one is in force.
+import error
 import json { Json }
 import sql { Row }
-import server/db { Tx }
+import server/db { Page, Tx }
 import server/http { Created }
+import server/owned
 import server/row
 import server/row_ids { Id }
 import server/verbs { Verbs }
-import ./access { Engineer, Specs }
+import ./access { Engineer, Specs, Staff }
 import ./changeover
 import ./loudness { Limits }
-import ./recheck { Spec }
+import ./recheck { Spec, Verdict }
 
 pub fn add_routes(edit router: http.Router<Text>) {
+  router.read("GET /specs", list_specs)
+  router.query("GET /specs/:id", show_spec)
+
   // This reads the whole archive.
   router.with(http.Options { time_limit: 30m, cpu: 60s }, group => {
     group.change("POST /specs", enter_spec)
@@ -50,4 +55,25 @@ fn enter_spec(_: Engineer, edit tx: Tx, new: NewSpec) -> Created<Entered> {
   }
 
   Created(row.required(tx.find<Entered>(access.specs(), spec.id)))
+}
+
+fn list_specs(_: Staff, paging: owned.Wanted<200>) -> Page<Entered> {
+  db.page<Entered>(access.specs(), "id desc", paging.page())
+}
+
+// `verdicts` says how many items have each verdict under this spec.
+data Summary is Json { spec: Entered, verdicts: Map<Text, Int> }
+
+fn show_spec(_: Staff, edit tx: Tx, id: Int) -> Summary {
+  spec = error.found(tx.find<Entered>(access.specs(), id))
+  var verdicts = Map<Text, Int>()
+  for verdict in Verdict.all {
+    verdicts[verdict.name] = row.required(
+      tx.one<Int>(
+        "select count(*) from {access.rulings()} where verdict = {verdict} and spec_id = {id}"
+      )
+    )
+  }
+
+  Summary { spec, verdicts }
 }
