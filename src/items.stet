@@ -12,7 +12,7 @@ import ./recheck { Item, Ruling }
 import ./specs
 
 pub fn add_routes(edit router: http.Router<Text>) {
-  router.with(http.Options { max_body: 4 << 20, cpu: 2s }, group => {
+  router.with(http.Options { max_body: 10 << 20, cpu: 2s }, group => {
     group.change("POST /items", add_items)
   })
 }
