@@ -74,8 +74,8 @@ pub type Items {}
 Items is tables.Shared { name = "item" }
 pub fn items() -> sql.Writable<Items, sql.Everyone> { Items.rows() }
 
-// `lock table` needs the table's own name.
-pub const plain_tables = tables.plain(["item"])
+// `lock table` and `analyze` need a table's own name.
+pub const plain_tables = tables.plain(["item", "ruling"])
 
 // An item has a ruling for each spec that has been in force since it was added.
 pub type Rulings {}

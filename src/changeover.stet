@@ -21,11 +21,15 @@ pub fn compare_archive(edit tx: Tx, before: Limits, after: Spec) -> Int {
       "select * from {access.items()} where id > {last_id} order by id limit {batch_size}"
     )
 
-    last_id = items.last()?.id else return requeued
+    last_id = items.last()?.id else break
     carried = items.map(item => item.carry_over(before, after))
     _ = tx.insert_all(access.rulings(), carried.map(each => each.ruling))
     to_queue = carried.filter(each => each.needs_queuing).map(each => each.ruling.item_id)
     measuring.queue(edit tx, to_queue)
     requeued += carried.count(each => each.ruling.was_requeued)
   }
+
+  // Otherwise Postgres takes the new spec to have no rulings, and each search sorts all of them.
+  tx.execute("analyze ruling")
+  requeued
 }
