@@ -8,7 +8,7 @@ import server/http { Created }
 import server/verbs { Verbs }
 import ./access { Engineer }
 import ./loudness { Reading }
-import ./recheck { Item, Ruling }
+import ./recheck { Item, Ruling, Spec }
 import ./specs
 
 pub fn add_routes(edit router: http.Router<Text>) {
@@ -40,7 +40,8 @@ fn add_items(_: Engineer, edit tx: Tx, batch: Batch) -> Created<Added> {
   }
 
   // The insert has to come first: it waits for a change of spec, and holds off the next.
-  spec = specs.in_force(edit tx) else fail error.conflict("Enter a spec first.", code: "no_spec")
+  spec =
+    tx.one<Spec>(specs.in_force()) else fail error.conflict("Enter a spec first.", code: "no_spec")
   references = batch.items.map(new => copy new.reference)
   added = tx.all<Item>("select * from {access.items()} where reference = any({references})")
   rulings = added.map(item => Ruling {

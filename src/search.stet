@@ -4,17 +4,18 @@ import filters { Filter }
 import json { Json }
 import sql { Row }
 import time { Date }
-import server/db { Page, Tx }
+import server/db { Page }
 import server/db_query { column }
 import server/http
 import server/owned
 import server/verbs { Verbs }
 import ./access { Staff }
 import ./loudness { Reading }
-import ./recheck { Verdict }
+import ./recheck { Spec, Verdict }
 import ./specs
 
-pub fn add_routes(edit router: http.Router<Text>) { router.query("GET /items", search) }
+// It opens no transaction, since writes that wait for a change of spec can use all of those up.
+pub fn add_routes(edit router: http.Router<Text>) { router.read("GET /items", search) }
 
 data Search is http.Query { filter: Text = "", sort: Text = "" }
 
@@ -31,7 +32,7 @@ data Found is Json, Row {
   was_requeued: Bool,
 }
 
-fn search(_: Staff, edit tx: Tx, wanted: Search, paging: owned.Wanted<200>) -> Page<Found> {
+fn search(_: Staff, wanted: Search, paging: owned.Wanted<200>) -> Page<Found> {
   var filter = filters.everything()
   if not wanted.filter.is_blank() { filter = filters.parse(wanted.filter) }
   sort = filters.parse_sort(wanted.sort)
@@ -39,7 +40,7 @@ fn search(_: Staff, edit tx: Tx, wanted: Search, paging: owned.Wanted<200>) -> P
 
   // Otherwise an old spec's verdict could be taken for today's.
   if not paths.any(path => path is ["spec_id"] | ["spec_name"])
-      and specs.in_force(edit tx) is some(current) {
+      and db.one<Spec>(specs.in_force()) is some(current) {
     filter = :all_of([filter, filters.compare("spec_id", :equal, :int(current.id))])
   }
 
@@ -48,7 +49,7 @@ fn search(_: Staff, edit tx: Tx, wanted: Search, paging: owned.Wanted<200>) -> P
     fail error.bad_request("A verdict is compliant, noncompliant, pending, failed or given_up.")
   }
 
-  query.page_in<Found>(edit tx, paging.page())
+  query.page<Found>(paging.page())
 }
 
 // A misspelled verdict would match nothing, which reads as "no program is at fault".

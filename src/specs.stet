@@ -15,7 +15,7 @@ import ./recheck { Spec, Verdict }
 
 pub fn add_routes(edit router: http.Router<Text>) {
   router.read("GET /specs", list_specs)
-  router.query("GET /specs/:id", show_spec)
+  router.read("GET /specs/:id", show_spec)
 
   // This reads the whole archive.
   router.with(http.Options { time_limit: 30m, cpu: 60s }, group => {
@@ -23,8 +23,8 @@ pub fn add_routes(edit router: http.Router<Text>) {
   })
 }
 
-pub fn in_force(edit tx: Tx) -> Spec? {
-  tx.one<Spec>("select * from {access.specs()} order by id desc limit 1")
+pub fn in_force() -> sql.Statement<Spec> {
+  "select * from {access.specs()} order by id desc limit 1"
 }
 
 type Name = Text where 1 <= it.char_count() <= 200
@@ -41,7 +41,7 @@ data Entered is Json, Row {
 
 fn enter_spec(_: Engineer, edit tx: Tx, new: NewSpec) -> Created<Entered> {
   changeover.lock_archive(edit tx)
-  replaced = in_force(edit tx)
+  replaced = tx.one<Spec>(in_force())
   spec = row.required(tx.execute_one<Spec>("""
     insert into {access.specs()} (name, target, tolerance, peak_ceiling)
     values ({new.name}, {new.limits.target}, {new.limits.tolerance}, {new.limits.peak_ceiling})
@@ -64,16 +64,16 @@ fn list_specs(_: Staff, paging: owned.Wanted<200>) -> Page<Entered> {
 // `verdicts` says how many items have each verdict under this spec.
 data Summary is Json { spec: Entered, verdicts: Map<Text, Int> }
 
-fn show_spec(_: Staff, edit tx: Tx, id: Int) -> Summary {
-  spec = error.found(tx.find<Entered>(access.specs(), id))
-  var verdicts = Map<Text, Int>()
-  for verdict in Verdict.all {
-    verdicts[verdict.name] = row.required(
-      tx.one<Int>(
-        "select count(*) from {access.rulings()} where verdict = {verdict} and spec_id = {id}"
-      )
-    )
-  }
+data Tally is Row { verdict: Verdict, items: Int }
 
+fn show_spec(_: Staff, id: Int) -> Summary {
+  spec = error.found(db.find<Entered>(access.specs(), id))
+  tallies = db.all<Tally>("""
+    select verdict, count(*) as items from {access.rulings()} where spec_id = {id} group by verdict
+    """)
+
+  var verdicts = Map<Text, Int>()
+  for verdict in Verdict.all { verdicts[verdict.name] = 0 }
+  for tally in tallies { verdicts[tally.verdict.name] = tally.items }
   Summary { spec, verdicts }
 }
