@@ -379,6 +379,25 @@ test "a measurement that's saved as the spec changes reaches both specs" {
   })
 }
 
+test "while a long change has the archive locked, searches go on and answers keep" {
+  with_server(() => {
+    Peers.answer("poem", reading("-24.5"), delay: 3s)
+    requeue_poem()
+    wait(2s)
+    var connection = test_db.of_scene()
+    connection.idle_transaction_timeout = 10m
+    with db.Pool = db.new_pool(), Db = connection {
+      db.transaction_no_retry(tx => {
+        _ = tx.execute_and_count("lock table item in exclusive mode")
+        wait(45s)
+        expect verdicts() == "pending"
+      })
+    }
+
+    expect come_to_be("compliant") and Peers.orders.size == 1
+  })
+}
+
 test "whatever fails, a change happens whole, and its measurement isn't lost" {
   set_time_limit(5m)
   with_server(meter_timeout: 10s, () => {

@@ -30,6 +30,9 @@ pub fn run(meter: Meter) {
       max_concurrent: meter.slots,
       max_concurrent_per_owner: meter.slots,
       try_timeout: meter.timeout + 1m,
+      // This has to outlast a change of spec. An answer that waits to be saved can't renew its
+      // lease, and if that ends, the program is measured again.
+      lease: 5m,
     },
   )
 }

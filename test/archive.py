@@ -140,7 +140,6 @@ def check_busy_changes(first, second):
 
 
 def main():
-    wait_until(lambda: is_up(0) and is_up(1), 60)
     house = Limits(-2300, 100, -100)
     enter_spec(house)
     references = list(stored)
@@ -156,14 +155,20 @@ def main():
     check_busy_changes(Limits(-2305, 115, -110), Limits(-2300, 115, -105))
 
 
-meter = http.server.ThreadingHTTPServer(("127.0.0.1", 0), Meter)
-threading.Thread(target=meter.serve_forever, daemon=True).start()
-settings = {"ADMIN_TOKEN": TOKEN, "METER_URL": f"http://127.0.0.1:{meter.server_port}", "METER_TOKEN": "unused"}
-servers = [subprocess.Popen([os.environ["PROGRAM"]], env={**os.environ, **settings, "PORT": str(port)},
-                            stderr=open(f"server-{port}.log", "w")) for port in PORTS]
-try:
-    main()
-finally:
-    for server in servers:
-        server.terminate()
-        server.wait()
+def run(story, meter_handler=Meter):
+    meter = http.server.ThreadingHTTPServer(("127.0.0.1", 0), meter_handler)
+    threading.Thread(target=meter.serve_forever, daemon=True).start()
+    settings = {"ADMIN_TOKEN": TOKEN, "METER_URL": f"http://127.0.0.1:{meter.server_port}", "METER_TOKEN": "unused"}
+    servers = [subprocess.Popen([os.environ["PROGRAM"]], env={**os.environ, **settings, "PORT": str(port)},
+                                stderr=open(f"server-{port}.log", "w")) for port in PORTS]
+    try:
+        wait_until(lambda: is_up(0) and is_up(1), 60)
+        story()
+    finally:
+        for server in servers:
+            server.terminate()
+            server.wait()
+
+
+if __name__ == "__main__":
+    run(main)
