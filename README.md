@@ -1,3 +1,67 @@
 # Archive Loudness Recheck
 
-An HTTP service, on Postgres, that has archived programs measured again when the delivery spec changes.
+An HTTP service, on Postgres, that keeps the loudness readings of a broadcaster's archive. When an engineer enters a new delivery spec, it has only those programs measured again whose verdict could change, given each reading's uncertainty. A failed measurement is retried with growing delays, and in the end given up and reported. Staff search the archive by verdict, spec and date.
+
+## Running it
+
+    stet build
+    export ADMIN_TOKEN=$(openssl rand -hex 16) METER_URL=http://127.0.0.1:9000 METER_TOKEN=secret
+    kit/bin/with-database tmp/main &
+
+`with-database` starts a development database on the installed Postgres (14 or later). With `DATABASE_URL` set, run the program by itself. Several copies can share one database.
+
+| Setting | |
+|-|-|
+| `ADMIN_TOKEN` | The first admin's token, of at least 16 bytes |
+| `METER_URL`, `METER_TOKEN` | The service that measures, and the bearer token that it's sent |
+| `METER_SLOTS` | How many measurements each copy asks for at once: 4 by default, and up to 512 |
+| `METER_TIMEOUT` | How long a measurement may take: `1h` by default |
+| `HOST`, `PORT`, `HOSTS` | Where it listens (127.0.0.1:8080 by default), and the names that it answers to |
+
+Enter the spec that's in force, add the archive, and then change the spec:
+
+    api() { path=$1; shift; curl -s "127.0.0.1:8080$path" -H "Authorization: Bearer $ADMIN_TOKEN" "$@"; }
+    api /specs --json '{"name": "R 128", "limits": {"target": -23, "tolerance": 1, "peak_ceiling": -1}}'
+    api /items --json '{"items": [{"reference": "news-0412", "title": "Evening News",
+      "aired_on": "2020-04-12", "measured_on": "2020-04-13", "reading":
+      {"loudness": -22.45, "loudness_uncertainty": 0.1, "true_peak": -3, "peak_uncertainty": 0.2}}]}'
+    api /specs --json '{"name": "Tighter", "limits": {"target": -23, "tolerance": 0.5, "peak_ceiling": -1}}'
+    api /items -G --data-urlencode 'filter=spec_id = 2 and verdict != "compliant" and aired_on >= 2020-01-01'
+
+## Routes
+Each takes a bearer token. An admin may do what an engineer may, and an engineer what staff may. A list gives up to 200 `items`, or `limit`, and a `next` to pass as `after`. A write to the specs or the archive that repeats an `Idempotency-Key` header gets the first reply.
+
+| Route | Who | |
+|-|-|-|
+| `POST /specs` | engineer | Puts a spec in force, and says how many items it `requeued` |
+| `GET /specs`, `GET /specs/:id` | staff | The specs, newest first, or one with a count of each verdict |
+| `POST /items` | engineer | Adds 1 to 1,000 items, all or none. `reference` is unique, and `aired_on` is optional |
+| `GET /items?filter=…&sort=…` | staff | Searches the archive |
+| `GET /given-up` | staff | The measurements that were given up, each with its last error. They're also logged |
+| `POST /given-up/:id/retry`, `POST /given-up/retry` | engineer | Queues one of them again, or all |
+| `POST /accounts` | admin | Adds an account, as in `{"name": "ann", "role": "engineer"}` |
+| `POST /accounts/:id/token` | admin | Gives the account a new token, and ends its last one |
+| `GET /healthz` | anyone | Whether the server is up. It needs no token |
+
+Levels are in LUFS and dBTP, and are stored exactly, in hundredths. One with a finer fraction is refused, and not rounded.
+
+**Verdicts.** An item is `compliant` if its loudness is within the tolerance of the target and its true peak is at most the ceiling, and otherwise `noncompliant`. Once it's requeued, it's `pending` until it's measured, `failed` between tries, and `given_up` after the sixth failure. The delays are 1, 4, 16, 64 and 256 minutes.
+
+**Searches.** A result is an item with its verdict under one spec. That's the spec in force, unless the filter names `spec_id` or `spec_name`. A filter has `=`, `!=`, `<`, `<=`, `>`, `>=`, `in (…)`, `contains`, `and`, `or` and `not`, and a sort looks like `-aired_on,title`. The fields are `verdict`, `spec_id`, `spec_name`, `was_requeued`, `aired_on`, `measured_on`, `id`, `reference`, `title` and the four of a reading.
+
+**The meter** is sent `POST /measurements` with `{"reference": "news-0412"}`. It has to answer with a 2xx and a reading, in the form above. Anything else is a failure. After a crash, a call may be repeated, so each try of one measurement has the same `Idempotency-Key`.
+
+**Size.** With a million items on four cores, a change of spec took 20 to 30 seconds, and a search up to about a second. During a change, searches go on and other writes wait.
+
+## What's proved
+These hold of the functions that decide, in src/loudness.stet and src/recheck.stet, for every reading and every pair of specs:
+- An item is requeued exactly when some loudness and peak within its uncertainty pass one spec and not the other. A spec with the same limits as the last requeues nothing.
+- An item that isn't requeued has the same verdict under both specs. One that is requeued is pending or failed, and is to be queued unless it's in the queue already.
+- An item that's pending, failed or given up is never judged compliant, whatever the spec.
+- Each failure sets a next try, after a longer delay than the last, until the sixth gives the item up.
+
+## What's checked at run time
+The database refuses a second verdict for one item under one spec, so a change can't record an item as requeued twice. It also refuses a queued item that has no time for its next try.
+
+## What's only tested
+Everything around those functions: that every item is put through them and their answers are saved, that each requeued item is measured once, the timing of retries, searches, reports and roles. src/main.tests runs the server with races, crashes and lost replies. test/archive.py runs two copies of the built program, and compares them with a plain model. slow/long_change.py is run by hand.
