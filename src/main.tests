@@ -69,9 +69,10 @@ fn enter_spec(
   tolerance: Str = "1",
   ceiling: Str = "-1",
   client: TestClient = admin(),
+  name: Str = "House",
 ) -> Reply {
   limits = "\{\"target\":{target},\"tolerance\":{tolerance},\"peak_ceiling\":{ceiling}}"
-  client.post("/specs", "\{\"name\":\"House\",\"limits\":{limits}}")
+  client.post("/specs", "\{\"name\":\"{name}\",\"limits\":{limits}}")
 }
 
 fn reading(loudness: Str, peak: Str = "-6") -> Text {
@@ -184,6 +185,18 @@ test "staff search by verdict, spec, date and reading" {
   })
 }
 
+test "an old spec is found by its name or its id, and only if the filter names one" {
+  with_server(() => {
+    _ = enter_spec("-23", name: "Old")
+    _ = add_items([item("poem", "-24.5")])
+    _ = enter_spec("-24", name: "New")
+    expect verdicts(each(`spec_name = "Old"`, `not spec_name = "New"`, "spec_id < 2"))
+      == "noncompliant"
+    expect listed(find(`spec_name in ("Old", "New")`), "spec_name") == "Old New"
+    expect verdicts(`verdict = "noncompliant" or title contains "spec_id"`) == ""
+  })
+}
+
 test "a search that can't be meant is refused, and not answered with nothing" {
   with_server(() => {
     _ = enter_spec("-23")
@@ -269,14 +282,18 @@ fn requeue_poem() {
   expect enter_spec("-24").int_at("requeued") == 1
 }
 
-fn give_up_on_poem() {
-  Peers.answer("poem", "", status: 500)
-  requeue_poem()
+// Lets the five tries that follow the first fall due.
+fn wait_out_the_delays() {
   for _ in 0..5 {
     wait(2s)
     restart_after(5h)
   }
+}
 
+fn give_up_on_poem() {
+  Peers.answer("poem", "", status: 500)
+  requeue_poem()
+  wait_out_the_delays()
   expect come_to_be("given_up")
 }
 
@@ -355,6 +372,25 @@ test "one long measurement serves two changes, and each judges it by its own lim
     expect enter_spec("-23").int_at("requeued") == 1
     wait(3m)
     expect verdicts("spec_id >= 2") == "compliant noncompliant" and Peers.orders.size == 1
+  })
+}
+
+test "a later measurement leaves settled verdicts alone, whichever they are" {
+  with_server(() => {
+    Peers.answer("poem", reading("-25.5"))
+    Peers.answer("drama", reading("-23.5"))
+    _ = enter_spec("-23")
+    _ = add_items([item("poem", "-24.5"), item("drama", "-22.5")])
+    _ = enter_spec("-24")
+    expect come_to_be("noncompliant compliant")
+
+    // These readings would turn both of spec 2's verdicts around.
+    Peers.answer("poem", reading("-24"))
+    Peers.answer("drama", reading("-26"))
+    expect enter_spec("-26").int_at("requeued") == 2
+    expect come_to_be("noncompliant compliant")
+    expect verdicts("spec_id = 1") == "noncompliant compliant"
+    expect verdicts("spec_id = 2") == "noncompliant compliant"
   })
 }
 
@@ -446,6 +482,51 @@ test "what's given up is reported, and an engineer can have it tried again" {
     Peers.answer("poem", reading("-24.5"))
     restart_after(1m)
     expect come_to_be("compliant compliant")
+  })
+}
+
+fn tries_of(reference: Str) -> Int {
+  Peers.orders.count(order => order.text_at("reference") == reference)
+}
+
+test "a retry takes the items that it's asked for, and reopens no settled verdict" {
+  with_server(() => {
+    for reference in ["poem", "drama", "ode"] { Peers.answer(reference, "", status: 500) }
+    _ = enter_spec("-23")
+    _ = add_items([item("poem", "-24.5"), item("drama", "-22.5"), item("ode", "-24.5")])
+    _ = enter_spec("-24")
+    wait_out_the_delays()
+    expect come_to_be("given_up given_up given_up")
+    for reference in ["poem", "drama", "ode"] { Peers.answer(reference, reading("-24"), delay: 5s) }
+
+    expect admin().post("/given-up/2/retry", "").int_at("retried") == 1
+    expect verdicts() == "given_up pending given_up"
+    expect verdicts("spec_id = 1") == "noncompliant compliant noncompliant"
+    expect come_to_be("given_up compliant given_up")
+    expect listed(admin().get("/given-up"), "reference") == "poem ode"
+    expect [tries_of("poem"), tries_of("drama"), tries_of("ode")] == [6, 7, 6]
+
+    expect admin().post("/given-up/retry", "").int_at("retried") == 2
+    expect verdicts() == "pending compliant pending"
+    expect come_to_be("compliant compliant compliant")
+    expect verdicts("spec_id = 1") == "noncompliant compliant noncompliant"
+    expect [tries_of("poem"), tries_of("drama"), tries_of("ode")] == [7, 7, 7]
+  })
+}
+
+test "an item that's between tries isn't reported, and no retry or change resets its tries" {
+  with_server(() => {
+    Peers.answer("poem", "", status: 500)
+    requeue_poem()
+    expect come_to_be("failed")
+    expect listed(admin().get("/given-up"), "reference") == ""
+    expect admin().post("/given-up/1/retry", "").status() == 404
+    expect admin().post("/given-up/retry", "").int_at("retried") == 0
+    expect enter_spec("-23").int_at("requeued") == 1
+    expect verdicts("spec_id >= 2") == "failed failed"
+
+    wait_out_the_delays()
+    expect come_to_be("given_up given_up", "spec_id >= 2") and tries_of("poem") == 6
   })
 }
 
