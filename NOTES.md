@@ -5,11 +5,10 @@
 - **What's the verdict when the uncertainty straddles a limit?** It goes by the measured values. The uncertainty only decides what's requeued.
 - **Is there more than one spec at a time?** No: the archive has one, and each new spec replaces the last.
 - **What does the measuring?** SPEC.md doesn't say. It's taken to be another HTTP service, the meter.
-- **What if the spec changes again while a measurement is open?** An item that the second change leaves alone stays pending, failed or given up under both specs. When its reading comes, each of them judges it. If that reading is outside the old one's uncertainty, the two verdicts can differ, though the second change didn't requeue the item. The new reading is trusted over the old.
 
 ## Rules that must always hold
 1. An item is requeued exactly when its stored reading, widened by its uncertainty, reaches a point where the old and new verdicts differ.
-2. An item that isn't requeued has the same verdict under both specs.
+2. A change gives an item that it doesn't requeue the same verdict under both specs. If that's compliant or noncompliant, it stays so. If it's pending, failed or given up, the two stay alike until a reading comes, which each spec then judges. They can differ only if that reading is outside the old one's uncertainty, since the new reading is the better one.
 3. An item whose measurement has failed or been given up is never shown as compliant under the new spec.
 4. One spec change never queues the same item twice.
 5. A queued item is never forgotten: it's measured, with growing delays after failures, or it's given up and reported.

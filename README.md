@@ -47,6 +47,8 @@ Levels are in LUFS and dBTP, and are stored exactly, in hundredths. One with a f
 
 **Verdicts.** An item is `compliant` if its loudness is within the tolerance of the target and its true peak is at most the ceiling, and otherwise `noncompliant`. Once it's requeued, it's `pending` until it's measured, `failed` between tries, and `given_up` after the sixth failure. The delays are 1, 4, 16, 64 and 256 minutes.
 
+An item that a change doesn't requeue keeps its verdict. If it's still waiting for an earlier change's measurement, both specs wait, and each judges the new reading. So they can end up differing, but only if that reading is outside the old one's uncertainty.
+
 **Searches.** A result is an item with its verdict under one spec. That's the spec in force, unless the filter names `spec_id` or `spec_name`. A filter has `=`, `!=`, `<`, `<=`, `>`, `>=`, `in (…)`, `contains`, `and`, `or` and `not`, and a sort looks like `-aired_on,title`. The fields are `verdict`, `spec_id`, `spec_name`, `was_requeued`, `aired_on`, `measured_on`, `id`, `reference`, `title` and the four of a reading.
 
 **The meter** is sent `POST /measurements` with `{"reference": "news-0412"}`. It has to answer with a 2xx and a reading, in the form above. Anything else is a failure. After a crash, a call may be repeated, so each try of one measurement has the same `Idempotency-Key`.
@@ -56,7 +58,8 @@ Levels are in LUFS and dBTP, and are stored exactly, in hundredths. One with a f
 ## What's proved
 These hold of the functions that decide, in src/loudness.stet and src/recheck.stet, for every reading and every pair of specs:
 - An item is requeued exactly when some loudness and peak within its uncertainty pass one spec and not the other. A spec with the same limits as the last requeues nothing.
-- An item that isn't requeued has the same verdict under both specs. One that is requeued is pending or failed, and is to be queued unless it's in the queue already.
+- At a change, an item that isn't requeued gets the same verdict under both specs. If its measurement is open, they go on agreeing until a reading comes, and then on any that's within the old one's uncertainty.
+- An item that is requeued is pending or failed, and is to be queued unless it's in the queue already.
 - An item that's pending, failed or given up is never judged compliant, whatever the spec.
 - Each failure sets a next try, after a longer delay than the last, until the sixth gives the item up.
 

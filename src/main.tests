@@ -375,6 +375,23 @@ test "one long measurement serves two changes, and each judges it by its own lim
   })
 }
 
+test "two specs that wait for one measurement differ only if it's beyond the old uncertainty" {
+  with_server(() => {
+    (answer, expected) = each(
+      ("-24.6", "noncompliant compliant compliant"),
+      ("-25.5", "noncompliant noncompliant compliant"),
+    )
+
+    Peers.answer("poem", reading(answer), delay: 5s)
+    requeue_poem()
+    expect enter_spec("-24", "2").int_at("requeued") == 0
+    expect verdicts("spec_id >= 1") == "noncompliant pending pending"
+    expect come_to_be(expected, "spec_id >= 1")
+    expect listed(find("spec_id >= 1"), "was_requeued") == "false true false"
+    expect Peers.orders.size == 1
+  })
+}
+
 test "a later measurement leaves settled verdicts alone, whichever they are" {
   with_server(() => {
     Peers.answer("poem", reading("-25.5"))

@@ -121,3 +121,24 @@ pub fn Progress.after_failure(self, why: Str, now: Moment) -> Progress {
   item = Item { ..@item, status: if due_at is none { :given_up } else { :retrying } }
   Progress { ..self, item, failures, last_error: copy why, due_at }
 }
+
+// A change can leave alone an item whose measurement is open. The two specs then agree until a
+// reading comes, and on any that's within the stored one's uncertainty. One that's beyond it may
+// pass just one of them, and is trusted over the stored one.
+pub proof fn specs_agree_later(open: Progress, before: Limits, after: Spec, now: Moment) {
+  require not open.item.carry_over(before, after).ruling.was_requeued
+
+  claim every status: Status {
+    if status != :measured {
+      Item { ..open.item, status }.verdict(before)
+        == Item { ..open.item, status }.verdict(after.limits)
+    }
+  }
+
+  claim every later: Reading {
+    if loudness.could_be(open.item.reading, later.loudness.units, later.true_peak.units) {
+      open.after_reading(later, now).item.verdict(before)
+        == open.after_reading(later, now).item.verdict(after.limits)
+    }
+  }
+}
