@@ -18,7 +18,7 @@
 - Items can't be added until there's a spec. They and specs are never edited or deleted, except that a measurement replaces an item's reading.
 - An item that's added is judged by its stored reading, and has no verdict under earlier specs.
 - A verdict of compliant or noncompliant is never rewritten. A search always shows the item's latest reading, so an old spec's verdict may come from an earlier one.
-- A change that requeues an item that's already in the queue doesn't add a measurement, or reset its tries. One that requeues an item that was given up gives it six more.
+- A change that requeues an item that's already in the queue doesn't add a measurement, or reset its tries. One that requeues an item that was given up gives it six more, and it's pending again under every spec that had given it up.
 - Any failure counts toward the six, even a meter that's down. A try that this server's own crash cuts short doesn't, and is made again within about five minutes.
 - A search that compares `verdict` for equality with a word that isn't a verdict is refused.
 - A level is within ±999.99, and a tolerance or an uncertainty is from 0 to 999.99. A reference or a spec's name has up to 200 characters, and a title 500. Dates of measurement are in UTC.

@@ -44,10 +44,5 @@ fn retry_all(_: Engineer, edit tx: Tx) -> Retried {
 
 fn retry(edit tx: Tx, ids: [Int]) -> Retried {
   measuring.queue(edit tx, ids)
-  tx.execute("""
-    update {access.rulings()} set verdict = 'pending'
-    where item_id = any({ids}) and verdict = 'given_up'
-    """)
-
   Retried { retried: ids.size }
 }

@@ -364,6 +364,16 @@ test "an item that was given up stays so under a lenient spec, until a change re
   })
 }
 
+test "when a change requeues what was given up, no spec still shows it as given up" {
+  with_server(() => {
+    give_up_on_poem()
+    Peers.answer("poem", reading("-24.5"), delay: 5s)
+    expect enter_spec("-16").int_at("requeued") == 1
+    expect listed(admin().get("/given-up"), "reference") == ""
+    expect verdicts("spec_id >= 1") == "noncompliant pending pending"
+  })
+}
+
 test "one long measurement serves two changes, and each judges it by its own limits" {
   with_server(() => {
     Peers.answer("poem", reading("-24.5"), delay: 3m)

@@ -15,6 +15,12 @@ pub fn queue(edit tx: Tx, ids: [Int]) {
       last_error = null
     where id = any({ids})
     """)
+
+  // Every spec that had given up on one of them waits for it again.
+  tx.execute("""
+    update {access.rulings()} set verdict = 'pending'
+    where item_id = any({ids}) and verdict = 'given_up'
+    """)
 }
 
 pub fn run(meter: Meter) {
