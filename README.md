@@ -64,7 +64,10 @@ These hold of the functions that decide, in src/loudness.stet and src/recheck.st
 - Each failure sets a next try, after a longer delay than the last, until the sixth gives the item up.
 
 ## What's checked at run time
-The database refuses a second verdict for one item under one spec, so a change can't record an item as requeued twice. It also refuses a queued item that has no time for its next try.
+Postgres refuses a commit that breaks one of these, whichever route or job made it (src/row_rules.stet):
+- A verdict of compliant or noncompliant is never rewritten, no verdict is removed, and a spec's limits never change.
+- Only an item that's in the queue gets a new reading, or becomes measured.
+- An item has one verdict under a spec, so a change can't record it as requeued twice. Each stay in the queue counts as one measurement, and always has a time for its next try.
 
 ## What's only tested
 Everything around those functions: that every item is put through them and their answers are saved, that each requeued item is measured once, the timing of retries, searches, reports and roles. src/main.tests runs the server with races, crashes and lost replies. test/archive.py runs two copies of the built program, and compares them with a plain model. slow/long_change.py is run by hand.

@@ -3,6 +3,7 @@ import server/db
 import server/idempotency_sql
 import server/jobs_sql
 import ./access
+import ./row_rules
 
 pub type Migrations {}
 
@@ -84,5 +85,10 @@ pub Migrations is db.Schema {
         """,
     ),
     db.step("index_given_up", "create index item_given_up on item (id) where status = 'given_up'"),
+    row_rules.verdict_is_final,
+    row_rules.ruling_is_kept,
+    row_rules.limits_are_final,
+    row_rules.measured_from_queue,
+    row_rules.queued_once,
   ]
 }

@@ -1,0 +1,131 @@
+// These tests write to the tables directly, as a faulty route would.
+import fake_net
+import sql
+import server/db { Schema }
+import server/test_db
+import ./database
+
+with fake_net.Network = test_db.network(),
+  Net = fake_net.FakeNet {},
+  test_db.TestDb = test_db.new(database.Migrations.steps)
+
+fn commit(statements: [sql.Statement]) {
+  db.transaction(tx => {
+    for statement in statements { tx.execute(statement) }
+  })
+}
+
+// Spec 2 is in force. It has left item 1 alone, and requeued the others, which it would accept as
+// they're stored. Item 2 is queued, 3 is between tries, and 4 was given up.
+fn fill_archive() {
+  commit([
+    "insert into spec (name, target, tolerance, peak_ceiling) values ('Old', -23, 1, -1)",
+    """
+      insert into item (reference, title, measured_on, loudness, loudness_uncertainty, true_peak,
+        peak_uncertainty)
+      select n, n, '2021-06-01', case n when 1 then -23.5 else -24.5 end, 0.1, -6, 0.2
+      from generate_series(1, 4) n
+      """,
+    "insert into ruling values (1, 1, 'compliant', false)",
+    "insert into ruling select id, 1, 'noncompliant', false from item where id > 1",
+  ])
+
+  commit([
+    "insert into spec (name, target, tolerance, peak_ceiling) values ('New', -24, 1, -1)",
+    "update item set status = 'queued', due_at = now(), times_queued = 1 where id > 1",
+    "insert into ruling values (1, 2, 'compliant', false)",
+    "insert into ruling select id, 2, 'pending', true from item where id > 1",
+  ])
+
+  commit([
+    "update item set status = 'retrying', failures = 1 where id = 3",
+    "update ruling set verdict = 'failed' where item_id = 3 and spec_id = 2",
+    "update item set status = 'given_up', failures = 6, due_at = null where id = 4",
+    "update ruling set verdict = 'given_up' where item_id = 4 and spec_id = 2",
+  ])
+}
+
+// Sends these statements to that archive in one transaction. Returns "saved", or why they weren't.
+fn outcome(statements: [sql.Statement]) -> Text {
+  test_db.connect(db.all_read_committed(), connection => {
+    with db.Pool = db.new_pool(), db.Db = connection {
+      fill_archive()
+      commit(statements) catch e { return "{e.status} {e.detail()}" }
+      "saved"
+    }
+  })
+}
+
+fn broke(rule: Str) -> Text { "500 it broke the rule {rule}" }
+
+// ## What may change
+
+test "a settled verdict is never rewritten, and nor is what a change requeued" {
+  expect outcome([
+    each<sql.Statement>(
+      "update ruling set verdict = 'compliant' where item_id = 2 and spec_id = 1",
+      "update ruling set verdict = 'noncompliant' where item_id = 1 and spec_id = 1",
+      "update ruling set verdict = 'pending' where item_id = 2 and spec_id = 1",
+      "update ruling set was_requeued = false where item_id = 2 and spec_id = 2",
+    ),
+  ]) == broke("verdict_is_final")
+}
+
+test "a ruling is never removed" {
+  expect outcome(["delete from ruling where spec_id = 1"]) == broke("ruling_is_kept")
+}
+
+test "a spec's limits are never edited" {
+  expect outcome([
+    each<sql.Statement>(
+      "update spec set target = -22 where id = 1",
+      "update spec set tolerance = 2 where id = 1",
+      "update spec set peak_ceiling = 0 where id = 1",
+    ),
+  ]) == broke("limits_are_final")
+}
+
+test "only an item in the queue gets a new reading" {
+  expect outcome([
+    each<sql.Statement>(
+      "update item set loudness = -23.6 where id = 1",
+      "update item set loudness_uncertainty = 0 where id = 1",
+      "update item set true_peak = -7 where id = 4",
+      "update item set peak_uncertainty = 0 where id = 4",
+    ),
+  ]) == broke("measured_from_queue")
+}
+
+test "an item that was given up can't be passed off as measured" {
+  expect outcome([
+    "update item set status = 'measured' where id = 4",
+    "update ruling set verdict = 'compliant' where item_id = 4 and spec_id = 2",
+  ]) == broke("measured_from_queue")
+}
+
+test "each stay in the queue is counted once" {
+  expect outcome(match each(0..2) {
+    0 => ["update item set times_queued = 2 where id = 2"]
+    else => [
+      "update item set status = 'queued', due_at = now() where id = 4",
+      "update ruling set verdict = 'pending' where item_id = 4 and spec_id = 2",
+    ]
+  }) == broke("queued_once")
+}
+
+test "a change can't record an item twice, and a queued item always has a next try" {
+  (statement, constraint) = each<(sql.Statement, Str)>(
+    ("insert into ruling values (2, 2, 'pending', true)", "ruling_pkey"),
+    ("update item set due_at = null where id = 2", "due_while_queued"),
+    ("update item set due_at = null where id = 3", "due_while_queued"),
+  )
+
+  expect outcome([statement]).contains(constraint)
+}
+
+test "a measurement is saved" {
+  expect outcome([
+    "update item set status = 'measured', loudness = -25, due_at = null where id = 3",
+    "update ruling set verdict = 'compliant' where item_id = 3 and spec_id = 2",
+  ]) == "saved"
+}
