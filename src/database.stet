@@ -90,5 +90,11 @@ pub Migrations is db.Schema {
     row_rules.limits_are_final,
     row_rules.measured_from_queue,
     row_rules.queued_once,
+    row_rules.define_misjudged,
+    row_rules.check_new_specs,
+    row_rules.check_items,
+    row_rules.check_rulings,
+    row_rules.reopen_requeued,
+    row_rules.check_stored_verdicts,
   ]
 }

@@ -1,6 +1,7 @@
 // These tests run the real server beside an empty database, on a simulated network and clock.
 import json
 import keys { FakeKeys }
+import sql
 import tasks
 import server/db { Schema }
 import server/scenarios {
@@ -482,6 +483,25 @@ test "whatever fails, a change happens whole, and its measurement isn't lost" {
 
     expect test_db.rows("select id from spec").size == 2
     expect Set.of(Peers.orders.map(order => order.header("idempotency-key"))).size == 1
+  })
+}
+
+test "an upgrade reopens what an older build left given up, though it was queued again" {
+  stale: Sql = """
+    insert into spec (name, target, tolerance, peak_ceiling)
+    values ('First', -24, 1, -1), ('Second', -16, 1, -1);
+    insert into item (reference, title, measured_on, loudness, loudness_uncertainty, true_peak,
+      peak_uncertainty, status, due_at)
+    values ('poem', 'Poem', '2021-06-01', -24.5, 0.1, -6, 0.2, 'queued', now()),
+      ('ode', 'Ode', '2021-06-01', -30, 0.1, -6, 0.2, 'given_up', null);
+    insert into ruling values (1, 1, 'given_up', true), (1, 2, 'pending', true),
+      (2, 1, 'given_up', true), (2, 2, 'given_up', false)
+    """
+
+  first_release = database.Migrations.steps[..9]
+  settings: [Str] = ["METER_URL={peer_address("meter")}", "METER_TOKEN=meter-token"]
+  test_db.run(main, first_release, settings: settings, inserts: [stale], () => {
+    expect verdicts("spec_id >= 1") == "pending pending given_up given_up"
   })
 }
 

@@ -2,6 +2,7 @@
 // program wrote. No request should be able to break one, so that fails with 500.
 //
 // Each is a migration, listed in src/database.stet. To change one, add a step that replaces it.
+import server/db
 import server/db_rules
 
 // ## What may change
@@ -45,4 +46,121 @@ pub const queued_once = db_rules.on_update(
     new.times_queued = old.times_queued
       + case when old.due_at is null and new.due_at is not null then 1 else 0 end
     """,
+)
+
+// ## A verdict fits its item
+//
+// `db_rules.always` could say this, but it checks row by row, which nearly doubles the time of a
+// change of spec. So these triggers check a change in one query, and other writes an item at a
+// time.
+
+// `fitting_verdict` says what `Item.verdict` does, in its own words, so that each checks the other.
+// An item is `misjudged` unless it has that under the spec in force, and under any that's waiting.
+// `require_rule` fails with db_rules' code, so that the log names the rule.
+pub const define_misjudged = db.step(
+  "define_misjudged",
+  """
+    create view fitting_verdict as
+      select item.id as item_id, spec.id as spec_id,
+        case
+          when status = 'queued' then 'pending'
+          when status = 'retrying' then 'failed'
+          when status = 'given_up' then 'given_up'
+          when abs(loudness - target) <= tolerance and true_peak <= peak_ceiling then 'compliant'
+          else 'noncompliant'
+        end as verdict
+      from item, spec;
+
+    create view misjudged as
+      select item_id from fitting_verdict fitting left join ruling using (item_id, spec_id)
+      where spec_id = (select max(id) from spec) and ruling.verdict is distinct from fitting.verdict
+      union all
+      select item_id from ruling join fitting_verdict fitting using (item_id, spec_id)
+      where ruling.verdict not in ('compliant', 'noncompliant')
+        and ruling.verdict <> fitting.verdict;
+
+    create function require_rule(rule text, holds boolean) returns void language plpgsql as $$
+    begin
+      if holds is not true then
+        raise 'the transaction would break the rule %', rule
+          using errcode = '23R01', constraint = rule;
+      end if;
+    end $$
+    """,
+)
+
+// A transaction that enters a spec has the whole archive checked at its commit. It says so in a
+// setting, which spares each item that it requeues a check of its own.
+pub const check_new_specs = db.step(
+  "check_new_specs",
+  """
+    create function note_new_spec() returns trigger language plpgsql as $$
+    begin
+      perform set_config('archive.has_new_spec', 'yes', true);
+      return new;
+    end $$;
+
+    create function check_archive() returns trigger language plpgsql as $$
+    begin
+      lock table item in exclusive mode;
+      perform require_rule('verdict_fits_item', (select count(*) from misjudged) = 0);
+      return null;
+    end $$;
+
+    create trigger note_new_spec before insert on spec
+      for each row execute function note_new_spec();
+    create constraint trigger verdict_fits_item after insert on spec initially deferred
+      for each row execute function check_archive()
+    """,
+)
+
+// A function keeps its plans, so one that scanned a small table would go on as the table grew.
+pub const check_items = db.step(
+  "check_items",
+  """
+    create function check_item() returns trigger language plpgsql set enable_seqscan = off as $$
+    begin
+      perform require_rule(
+        'verdict_fits_item', not exists (select from misjudged where item_id = new.id));
+      return null;
+    end $$;
+
+    create constraint trigger verdict_fits_item after insert or update on item initially deferred
+      for each row when (current_setting('archive.has_new_spec', true) is distinct from 'yes')
+      execute function check_item()
+    """,
+)
+
+// A verdict that's rewritten has to fit, even under an old spec. It's checked with its item locked,
+// as the item's own writes are, so that two transactions can't each miss what the other wrote.
+pub const check_rulings = db.step(
+  "check_rulings",
+  """
+    create function check_ruling() returns trigger language plpgsql set enable_seqscan = off as $$
+    begin
+      perform from item where id = new.item_id for no key update;
+      perform require_rule('verdict_fits_item', (
+        select ruling.verdict = fitting.verdict
+        from ruling join fitting_verdict fitting using (item_id, spec_id)
+        where item_id = new.item_id and spec_id = new.spec_id));
+      return null;
+    end $$;
+
+    create constraint trigger verdict_fits_item after update on ruling initially deferred
+      for each row when (new.verdict <> old.verdict) execute function check_ruling()
+    """,
+)
+
+// A change of spec used to leave an item given up under earlier specs when it queued it again.
+pub const reopen_requeued = db.step(
+  "reopen_requeued",
+  """
+    update ruling set verdict = 'pending'
+    where verdict = 'given_up' and item_id in (select id from item where status = 'queued')
+    """,
+)
+
+pub const check_stored_verdicts = db.step(
+  "check_stored_verdicts",
+  "select require_rule('verdict_fits_item', (select count(*) from misjudged) = 0)",
 )

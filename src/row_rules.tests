@@ -45,11 +45,13 @@ fn fill_archive() {
   ])
 }
 
-// Sends these statements to that archive in one transaction. Returns "saved", or why they weren't.
-fn outcome(statements: [sql.Statement]) -> Text {
+// Sends `statements` to that archive in one transaction, once `earlier` has been saved. Returns
+// "saved", or why they weren't.
+fn outcome(statements: [sql.Statement], earlier: [sql.Statement] = []) -> Text {
   test_db.connect(db.all_read_committed(), connection => {
     with db.Pool = db.new_pool(), db.Db = connection {
       fill_archive()
+      commit(earlier)
       commit(statements) catch e { return "{e.status} {e.detail()}" }
       "saved"
     }
@@ -128,4 +130,79 @@ test "a measurement is saved" {
     "update item set status = 'measured', loudness = -25, due_at = null where id = 3",
     "update ruling set verdict = 'compliant' where item_id = 3 and spec_id = 2",
   ]) == "saved"
+}
+
+// ## A verdict fits its item
+
+test "an item that's pending, failed or given up can't be shown as anything else" {
+  (id, fitting) = each((2, "pending"), (3, "failed"), (4, "given_up"))
+  verdict = each("compliant", "noncompliant", "pending", "failed", "given_up")
+  expect outcome(["update ruling set verdict = {verdict} where item_id = {id} and spec_id = 2"])
+    == if verdict == fitting { "saved" } else { broke("verdict_fits_item") }
+}
+
+test "an item can't enter the queue, move in it or leave it without its verdict" {
+  change = each<sql.Statement>(
+    "update item set status = 'queued', due_at = now(), times_queued = 1 where id = 1",
+    "update item set status = 'retrying' where id = 2",
+    "update item set status = 'given_up', due_at = null where id = 3",
+    "update item set status = 'measured', due_at = null where id = 3",
+  )
+
+  expect outcome([change]) == broke("verdict_fits_item")
+}
+
+test "a new item needs the verdict that its reading earns, to the hundredth" {
+  (loudness, peak, fitting) = each(
+    ("-25", "-1", "compliant"),
+    ("-23", "-1", "compliant"),
+    ("-25.01", "-1", "noncompliant"),
+    ("-22.99", "-1", "noncompliant"),
+    ("-24", "-0.99", "noncompliant"),
+  )
+
+  (spec, verdict) = (each(1, 2), each("compliant", "noncompliant"))
+  add_item: sql.Statement = """
+    insert into item (reference, title, measured_on, loudness, loudness_uncertainty, true_peak,
+      peak_uncertainty)
+    values ('new', 'New', '2021-06-01', {loudness}::text::numeric, 0.1, {peak}::text::numeric, 0.2)
+    """
+
+  expect outcome([add_item, "insert into ruling values (5, {spec}, {verdict}, false)"])
+    == if spec == 2 and verdict == fitting { "saved" } else { broke("verdict_fits_item") }
+}
+
+// Spec 3 is wider than spec 2, and takes over its verdicts as they are, except for one item's.
+fn widen_except(id: Int?) -> List<sql.Statement> {
+  [
+    "insert into spec (name, target, tolerance, peak_ceiling) values ('Wide', -24, 2, -1)",
+    """
+      insert into ruling
+      select item_id, 3, verdict, false from ruling
+      where spec_id = 2 and item_id is distinct from {id}
+      """,
+  ]
+}
+
+test "a new spec has to give every item the verdict that fits it" {
+  (id, fitting) = each((1, "compliant"), (2, "pending"), (3, "failed"), (4, "given_up"))
+  verdict = each("compliant", "pending")
+  expect outcome(widen_except(id) + ["insert into ruling values ({id}, 3, {verdict}, false)"])
+    == if verdict == fitting { "saved" } else { broke("verdict_fits_item") }
+}
+
+test "a new spec can't skip an item" {
+  expect outcome(widen_except(each(1..=4))) == broke("verdict_fits_item")
+}
+
+test "an earlier spec that waits for a measurement has to get its outcome too" {
+  verdict = each("pending", "compliant", "noncompliant")
+  measure: List<sql.Statement> = [
+    "update item set status = 'measured', loudness = -25.5, due_at = null where id = 2",
+    "update ruling set verdict = 'compliant' where item_id = 2 and spec_id = 3",
+    "update ruling set verdict = {verdict} where item_id = 2 and spec_id = 2",
+  ]
+
+  expect outcome(measure, earlier: widen_except(none))
+    == if verdict == "noncompliant" { "saved" } else { broke("verdict_fits_item") }
 }
