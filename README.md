@@ -65,6 +65,8 @@ These hold of the functions that decide, in src/loudness.stet and src/recheck.st
 
 ## What's checked at run time
 Postgres refuses a commit that breaks one of these, whichever route or job made it (src/row_rules.stet):
+- Every item has a verdict under the spec in force. It's pending, failed or given up exactly when the item's measurement is, and otherwise it's what the item's reading earns. The same goes for an earlier spec that waits for a measurement, until that settles its verdict.
+- At a change of spec, an item that isn't requeued has the verdict that it had, and one that is requeued is in the queue.
 - A verdict of compliant or noncompliant is never rewritten, no verdict is removed, and a spec's limits never change.
 - Only an item that's in the queue gets a new reading, or becomes measured.
 - An item has one verdict under a spec, so a change can't record it as requeued twice. Each stay in the queue counts as one measurement, and always has a time for its next try.

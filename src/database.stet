@@ -96,5 +96,6 @@ pub Migrations is db.Schema {
     row_rules.check_rulings,
     row_rules.reopen_requeued,
     row_rules.check_stored_verdicts,
+    row_rules.check_carry_over,
   ]
 }

@@ -164,3 +164,26 @@ pub const check_stored_verdicts = db.step(
   "check_stored_verdicts",
   "select require_rule('verdict_fits_item', (select count(*) from misjudged) = 0)",
 )
+
+// ## A change of spec
+
+// What it requeues is in the queue, and the rest have the verdicts that they had.
+pub const check_carry_over = db.step(
+  "check_carry_over",
+  """
+    create function check_carry_over() returns trigger language plpgsql as $$
+    declare
+      replaced bigint = (select max(id) from spec where id < new.id);
+    begin
+      perform require_rule('verdict_is_carried_over', (
+        select count(*) = 0 from ruling later join ruling earlier using (item_id)
+        where later.spec_id = new.id and earlier.spec_id = replaced
+          and case when later.was_requeued then later.verdict not in ('pending', 'failed')
+            else later.verdict <> earlier.verdict end));
+      return null;
+    end $$;
+
+    create constraint trigger verdict_is_carried_over after insert on spec initially deferred
+      for each row execute function check_carry_over()
+    """,
+)

@@ -206,3 +206,37 @@ test "an earlier spec that waits for a measurement has to get its outcome too" {
   expect outcome(measure, earlier: widen_except(none))
     == if verdict == "noncompliant" { "saved" } else { broke("verdict_fits_item") }
 }
+
+// ## A change of spec
+
+// Spec 3 rejects item 1, which spec 2 accepts. The other items' verdicts stay open.
+fn move_target() -> List<sql.Statement> {
+  [
+    "insert into spec (name, target, tolerance, peak_ceiling) values ('Quiet', -25, 1, -1)",
+    """
+      insert into ruling
+      select item_id, 3, verdict, false from ruling where spec_id = 2 and item_id > 1
+      """,
+  ]
+}
+
+test "a change can't flip a verdict without a measurement, whether or not it says it requeued" {
+  flip: sql.Statement = "insert into ruling values (1, 3, 'noncompliant', {each(false, true)})"
+  expect outcome(move_target() + [flip]) == broke("verdict_is_carried_over")
+}
+
+test "a change queues an item exactly if it says that it requeued it" {
+  was_requeued = each(false, true)
+  queue: List<sql.Statement> = [
+    "update item set status = 'queued', due_at = now(), times_queued = 1 where id = 1",
+    "insert into ruling values (1, 3, 'pending', {was_requeued})",
+  ]
+
+  expect outcome(move_target() + queue)
+    == if was_requeued { "saved" } else { broke("verdict_is_carried_over") }
+}
+
+test "a change can't leave given up what it requeued" {
+  expect outcome(widen_except(4) + ["insert into ruling values (4, 3, 'given_up', true)"])
+    == broke("verdict_is_carried_over")
+}
