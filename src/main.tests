@@ -9,6 +9,7 @@ import server/scenarios {
   peer_address, set_peer, start, wait,
 }
 import server/test_db
+import ./model { Archive, Band, Sound, in_units }
 
 with scenarios
 
@@ -589,5 +590,90 @@ test "staff see each spec, newest first, and how its recheck is going" {
     expect sam.get("/specs/1").int_at("verdicts.noncompliant") == 1
     expect sam.get("/specs/3").status() == 404
     expect anonymous().get(each("/specs", "/specs/1")).status() == 401
+  })
+}
+
+// ## Against a plain model
+
+type Slot = Int where 0 <= it <= 3  // The server asks for four measurements at once.
+
+type Action =
+  | enter(Band)
+  | add(Sound)
+  | measure([Sound?; 4])  // The meter's answer to each program, or none for a failure.
+  | outage
+  | retry(Slot)
+  | retry_all
+
+type Actions = List<Action> where it.size <= 10
+
+fn enter_both(edit archive: Archive, band: Band) {
+  entered = enter_spec(in_units(band.target), in_units(band.tolerance), in_units(band.ceiling))
+  expect entered.int_at("requeued") == archive.enter(band)
+}
+
+fn add_both(edit archive: Archive, sound: Sound) {
+  new = item("p{archive.size()}", in_units(sound.loudness), in_units(sound.peak))
+  expect add_items([new]).status() == 201
+  archive.add(sound)
+}
+
+// Each program in the queue gets one try. At other times the meter keeps its callers waiting, and
+// the next restart cuts those tries short.
+fn measure_both(edit archive: Archive, answers: [Sound?; 4]) {
+  kill()
+  wait(5h)
+  var due = List<Text>()
+  for at in 0..archive.size() {
+    if archive.measure(at, answers[at]) { due.push("p{at}") }
+    if answers[at] is some(sound) {
+      Peers.answer("p{at}", reading(in_units(sound.loudness), in_units(sound.peak)))
+    } else {
+      Peers.answer("p{at}", "", status: 500)
+    }
+  }
+
+  Peers.orders.clear()
+  start([])
+  wait(2s)
+  expect Peers.orders.map(order => order.text_at("reference")).sorted() == due
+  Peers.answers.clear()
+}
+
+fn results() -> List<Text> {
+  page = find("spec_id >= 1")
+  List.filled_by(page.int_at("items.size"), at => {
+    ["id", "spec_id", "verdict", "was_requeued", "reading.loudness"]
+      .map(field => page.text_at("items.{at}.{field}"))
+      .join(" ")
+  })
+}
+
+fn play(edit archive: Archive, action: Action) {
+  match action {
+    :enter(band) => enter_both(edit archive, band)
+    :add(sound) => if archive.size() < 4 { add_both(edit archive, sound) }
+    :measure(answers) => measure_both(edit archive, answers)
+    :outage => for _ in 0..6 { measure_both(edit archive, [none; 4]) }
+    :retry(at) => {
+      status = admin().post("/given-up/{at + 1}/retry", "").status()
+      expect status == if archive.retry(at) { 200 } else { 404 }
+    }
+    :retry_all => {
+      retried = admin().post("/given-up/retry", "").int_at("retried")
+      expect retried == [0, 1, 2, 3].map(at => archive.retry(at)).count(was => was)
+    }
+  }
+
+  expect results() == archive.results()
+  expect listed(admin().get("/given-up"), "id") == archive.given_up_ids().join(" ")
+}
+
+test "the server agrees with a plain model, whatever happens in whatever order" (actions: Actions) {
+  set_time_limit(5m)
+  with_server(() => {
+    var archive = Archive()
+    opening: [Action] = [:enter(:house), :add(:loud), :add(:soft), :add(:faint), :enter(:quiet)]
+    for action in opening + actions { play(edit archive, action) }
   })
 }

@@ -1,0 +1,130 @@
+// A plain model of the archive, written from SPEC.md and NOTES.md, for src/main.tests to compare
+// the server with. It shares no code with the server. Every level is in hundredths.
+
+// Few enough that their edges often meet.
+pub table Band | target: Int | tolerance: Int | ceiling: Int {
+  house        | -2300       | 100            | -100
+  quiet        | -2400       | 100            | -100
+  wide         | -2400       | 200            | -100
+  low_peak     | -2400       | 100            | -610
+  streaming    | -1600       | 100            | -100
+}
+
+pub table Sound | loudness: Int | peak: Int {
+  loud          | -2250         | -600
+  near_edge     | -2305         | -700
+  soft          | -2450         | -600
+  faint         | -2550         | -700
+}
+
+fn Band.passes(self, loudness: Int, peak: Int) -> Bool {
+  @target - @tolerance <= loudness <= @target + @tolerance and peak <= @ceiling
+}
+
+fn Band.verdict(self, sound: Sound) -> Text {
+  if @passes(sound.loudness, sound.peak) { "compliant" } else { "noncompliant" }
+}
+
+// The tests' readings are all uncertain by 0.1 LU and 0.2 dB.
+fn Sound.could_flip(self, before: Band, after: Band) -> Bool {
+  for loudness in @loudness - 10..=@loudness + 10 {
+    for peak in @peak - 20..=@peak + 20 {
+      if before.passes(loudness, peak) != after.passes(loudness, peak) { return true }
+    }
+  }
+
+  false
+}
+
+// A row with no `settled` verdict waits for its program's measurement.
+data Row { spec: Int, was_requeued: Bool, settled: Text? }
+
+// `failures` is none unless it's waiting for a measurement.
+data Program { sound: Sound, failures: Int? = none, rows: List<Row> }
+
+fn Program.is_given_up(self) -> Bool { @failures == 6 }
+
+fn Program.open_verdict(self) -> Text {
+  if @failures == 0 { "pending" } else if @is_given_up() { "given_up" } else { "failed" }
+}
+
+// A spec's id, like a program's, is its position plus one.
+pub type Archive { specs: List<Band> = [], programs: List<Program> = [] }
+
+pub fn Archive.new() -> Archive { Archive {} }
+pub fn Archive.size(self) -> Int { @programs.size }
+
+pub fn Archive.add(edit self, sound: Sound) {
+  spec = @specs.size - 1
+  row = Row { spec, was_requeued: false, settled: @specs[spec].verdict(sound) }
+  @programs.push(Program { sound, rows: [row] })
+}
+
+// Returns how many it requeued.
+pub fn Archive.enter(edit self, band: Band) -> Int {
+  var requeued = 0
+  for edit program in @programs {
+    last = program.rows[program.rows.size - 1]
+    was_requeued = program.sound.could_flip(@specs[last.spec], band)
+    settled = if was_requeued { none } else { copy last.settled }
+    program.rows.push(Row { spec: @specs.size, was_requeued, settled })
+    if was_requeued {
+      requeued += 1
+      if program.failures is none or program.is_given_up() { program.failures = 0 }
+    }
+  }
+
+  @specs.push(band)
+  requeued
+}
+
+// Returns whether that program was given up.
+pub fn Archive.retry(edit self, at: Int) -> Bool {
+  edit program = @programs.get(at) else return false
+  if not program.is_given_up() { return false }
+  program.failures = 0
+  true
+}
+
+// One try at a program, which fails if there's no `answer`. Returns whether it was in the queue.
+pub fn Archive.measure(edit self, at: Int, answer: Sound?) -> Bool {
+  edit program = @programs[at]
+  failures = program.failures else return false
+  if program.is_given_up() { return false }
+  if answer is some(sound) {
+    program.sound = sound
+    program.failures = none
+    for edit row in program.rows {
+      if row.settled is none { row.settled = @specs[row.spec].verdict(sound) }
+    }
+  } else {
+    program.failures = failures + 1
+  }
+
+  true
+}
+
+// A line for each result of a search over all the specs.
+pub fn Archive.results(self) -> List<Text> {
+  var lines = List<Text>()
+  for at, program in @programs {
+    for row in program.rows {
+      verdict = copy row.settled else program.open_verdict()
+      level = in_units(program.sound.loudness)
+      lines.push("{at + 1} {row.spec + 1} {verdict} {row.was_requeued} {level}")
+    }
+  }
+
+  lines
+}
+
+pub fn Archive.given_up_ids(self) -> List<Text> {
+  var ids = List<Text>()
+  for at, program in @programs {
+    if program.is_given_up() { ids.push("{at + 1}") }
+  }
+
+  ids
+}
+
+pub fn in_units(hundredths: Int) -> Text { (F64(hundredths) / 100).to_fixed(2) }
