@@ -3,12 +3,15 @@ import json
 import keys { FakeKeys }
 import sql
 import tasks
+import server/access_test { Customer }
 import server/db { Schema }
+import server/request_search
 import server/scenarios {
-  FakeResponse, PeerRequest, Peers, Reply, TestClient, anonymous, as_user, becomes_true, kill,
-  peer_address, set_peer, start, wait,
+  FakeResponse, PeerRequest, Peers, Reply, TestClient, anonymous, as_user, becomes_true, checkpoint,
+  kill, peer_address, set_peer, start, wait,
 }
 import server/test_db
+import server/two_worlds
 import ./model { Archive, Band, Sound, in_units }
 
 with scenarios
@@ -37,14 +40,29 @@ fn FakeMeter.answer(edit self, reference: Str, body: Str, status: Int = 200, del
 
 with Peers = FakeMeter {}
 
-fn with_server(meter_timeout: Duration = 1h, scene: fn()) {
+fn with_server(meter_timeout: Duration = 1h, inserts: [Sql] = [], scene: fn()) {
   settings: [Str] = [
     "METER_URL={peer_address("meter")}",
     "METER_TOKEN=meter-token",
     "METER_TIMEOUT={meter_timeout.seconds()}s",
   ]
 
-  test_db.run(main, database.Migrations.steps, settings: settings, scene)
+  test_db.run(main, database.Migrations.steps, settings: settings, inserts: inserts, scene)
+}
+
+// The archive starts with a spec, and three items that were given up.
+fn with_given_up(scene: fn()) {
+  archive: Sql = """
+    insert into spec (name, target, tolerance, peak_ceiling) values ('House', -24, 1, -1);
+    with added as (
+      insert into item (reference, title, measured_on, loudness, loudness_uncertainty, true_peak,
+        peak_uncertainty, status, failures)
+      select 'p' || n, 'A program', '2021-06-01', -30, 0.1, -6, 0.2, 'given_up', 6
+      from generate_series(1, 3) n returning id)
+    insert into ruling select id, 1, 'given_up', true from added
+    """
+
+  with_server(inserts: [archive], scene)
 }
 
 // Time passes quickest while the server is off.
@@ -113,6 +131,66 @@ test "only an admin hands out tokens, and a new token ends the last one" {
     expect eve.post("/accounts", `{"name":"eve","role":"admin"}`).status() == 403
     expect admin().post("/accounts/2/token", "").status() == 201
     expect enter_spec("-23", client: eve).status() == 401
+  })
+}
+
+// The archive isn't divided, so the two "customers" are just two sets of accounts.
+fn set_up_people(name: Str) -> Customer {
+  engineer = add_account("{name} engineer", "engineer")
+  staff = add_account("{name} staff", "staff")
+  _ = enter_spec("-23", client: engineer, name: name)
+  _ = add_items([item("{name} news", "-23.5")], engineer)
+  _ = staff.get("/items?filter={`title contains "news"`.percent_encode()}&sort=-aired_on")
+  Customer {
+    people: [admin(), engineer, staff],
+    refused: [(staff, "POST PUT PATCH DELETE /*"), (engineer, "/accounts/*")],
+    never_changes: [
+      ([staff], "select * from spec"),
+      ([staff], "select id, reference, title, times_queued from item"),
+      ([staff, engineer], "select id, name, role, token_hash::text from account"),
+    ],
+  }
+}
+
+test "every route turns away strangers, and only an engineer changes anything" {
+  set_time_limit(5m)
+  access_test.run(with_given_up, set_up_people, [:shared("/*")], read_rows: test_db.rows)
+}
+
+test "no request gets a 500 or breaks a rule" (seed: request_search.Seed) {
+  set_time_limit(5m)
+  request_search.run(with_given_up, seed, set_up_people, requests: 100)
+}
+
+test "a stranger, or someone whose token has ended, learns nothing of the archive" {
+  two_worlds.run(
+    scene => with_server(scene),
+    worlds => {
+      former = add_account("sam", "staff")
+      _ = admin().post("/accounts/2/token", "")
+      _ = worlds.secretly(owner: admin(), outsiders: [anonymous(), former], () => {
+        _ = enter_spec("-23")
+        add_items([item("premiere", "-23")])
+      })
+    },
+  )
+}
+
+test "a token goes only where it's meant to, even when the meter repeats it in an error" {
+  with_server(() => {
+    since = checkpoint()
+    _ = add_account("sam", "staff")
+    token = admin().post("/accounts/2/token", "").text_at("token")
+    expect with_token("sam", token).get("/specs").status() == 200
+    expect with_token("sam", token).post("/specs", "").status() == 403
+
+    Peers.answer("poem", `{"error":"meter-token is wrong"}`, status: each(200, 401))
+    requeue_poem()
+    wait_out_the_delays()
+    expect come_to_be("given_up")
+    expect since.places_reached("meter-token") == [:peer("meter")]
+    expect since.places_reached(token) == [] and since.places_reached(admin_token) == []
+    expect since.was_logged("gave up measuring item 1 after 6 failures")
   })
 }
 
