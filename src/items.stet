@@ -34,12 +34,14 @@ data Batch is Json { items: NewItems }
 data Added is Json { added: Int }
 
 fn add_items(_: Engineer, edit tx: Tx, batch: Batch) -> Created<Added> {
+  // The insert has to come first: it waits for a change of spec, and holds off the next.
+  claim before specs.in_force() { Tx.insert_all_new called }
+
   taken = tx.insert_all_new(access.items(), "reference", batch.items)
   if taken.first() is some(at) {
     fail error.conflict("The reference of items[{at}] is already in use.", code: "reference_taken")
   }
 
-  // The insert has to come first: it waits for a change of spec, and holds off the next.
   spec =
     tx.one<Spec>(specs.in_force()) else fail error.conflict("Enter a spec first.", code: "no_spec")
   references = batch.items.map(new => copy new.reference)

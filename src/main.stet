@@ -17,8 +17,30 @@ import ./measuring
 import ./meter { Meter }
 import ./search
 import ./specs
+import ./changeover
+
+// Only these write to the tables. Each handler among them takes an Admin or an Engineer.
+claim never uses Db.write except [
+  accounts.add_account,
+  accounts.replace_token,
+  specs.enter_spec,
+  items.add_items,
+  given_up.retry_one,
+  given_up.retry_all,
+  measuring.run,
+]
+
+// A change of spec locks the archive before it compares it, and compares it only once.
+claim before changeover.compare_archive(_, _, _) inside specs.enter_spec {
+  changeover.lock_archive called and not changeover.compare_archive called
+}
 
 fn add_routes(edit router: http.Router<Text>, meter: Meter) {
+  // No route is public but the health check.
+  claim before http.Router.adds(_, route, _) {
+    route.entry is :credential | :staff or route.text == "GET /healthz"
+  }
+
   accounts.add_routes(edit router)
   given_up.add_routes(edit router)
   items.add_routes(edit router)

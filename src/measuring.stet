@@ -1,5 +1,6 @@
 // Has the meter measure each item that's due. The queue is the items themselves, so an item can't
 // be in it twice.
+import sql
 import server/db { Tx }
 import server/jobs
 import server/jobs_sql
@@ -47,6 +48,16 @@ pub fn run(meter: Meter) {
 fn begin(edit _: Tx, due: Progress, _was_cut_short: Bool) -> Text? { copy due.reference }
 
 fn save(edit tx: Tx, found: Progress?, answer: Answer) {
+  // The database can't tell whether the meter really answered, so that's proved here.
+  claim before Tx.save<access.Items, sql.Everyone, Progress>(_, _, _, saved) {
+    match answer {
+      :measured(reading) => saved.item.status == :measured and saved.item.reading == reading
+      :failed(_) => saved.item.status is :retrying | :given_up
+    }
+  }
+
+  claim if succeeds { Tx.save called }
+
   before = found else panic("items are never deleted")
   after = match answer {
     :measured(reading) => before.after_reading(reading, Clock.now())

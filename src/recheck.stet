@@ -20,6 +20,8 @@ pub data Item is Row { id: Int, reading: Reading, status: Status }
 
 pub fn Item.verdict(self, limits: Limits) -> Verdict {
   claim if @status != :measured { result != :compliant and result != :noncompliant }
+  claim (result == :pending) == (@status == :queued)
+  claim (result == :given_up) == (@status == :given_up)
   claim if @status == :measured {
     result == if limits.accepts(@reading) { Verdict.compliant } else { Verdict.noncompliant }
   }
@@ -105,6 +107,7 @@ pub fn Progress.after_reading(self, reading: Reading, now: Moment) -> Progress {
 
 pub fn Progress.after_failure(self, why: Str, now: Moment) -> Progress {
   claim result.failures == @failures + 1 and result.item.reading == @item.reading
+  claim result.item.id == @item.id and result.measured_on == @measured_on
   claim if result.failures < 6 {
     result.item.status == :retrying
       and delay_after(result.failures) is some(delay)
@@ -112,6 +115,10 @@ pub fn Progress.after_failure(self, why: Str, now: Moment) -> Progress {
   } else {
     result.item.status == :given_up and result.due_at is none
   }
+
+  // It's never forgotten: it has a next try, or else it's given up, with the reason.
+  claim result.due_at is not none or result.item.status == :given_up
+  claim result.last_error is some(error) and error == why
 
   // No spec, however lenient, calls it compliant.
   claim every limits: Limits { result.item.verdict(limits) is :failed | :given_up }

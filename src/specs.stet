@@ -40,6 +40,9 @@ data Entered is Json, Row {
 }
 
 fn enter_spec(_: Engineer, edit tx: Tx, new: NewSpec) -> Created<Entered> {
+  // Otherwise two changes could both replace the same spec.
+  claim before in_force() { changeover.lock_archive called }
+
   changeover.lock_archive(edit tx)
   replaced = tx.one<Spec>(in_force())
   spec = row.required(tx.execute_one<Spec>("""
