@@ -656,6 +656,24 @@ test "an item that's between tries isn't reported, and no retry or change resets
   })
 }
 
+test "two retries and a change that arrive together queue each item once" {
+  with_given_up(() => {
+    replies = simulate(only: [], () => tasks.map_index(3, at => match at {
+      0 => admin().post("/given-up/2/retry", "")
+      1 => admin().post("/given-up/retry", "")
+      else => enter_spec("-30")
+    }))
+
+    expect replies[0].status() is 200 | 404 and replies[2].int_at("requeued") == 3
+    retried = replies[1].int_at("retried") + if replies[0].status() == 200 { 1 } else { 0 }
+    expect retried is 0 | 1 | 3
+    expect verdicts("spec_id >= 1") == "pending pending pending pending pending pending"
+    expect test_db.rows("select id from item where times_queued = 1").size == 3
+    wait(2s)
+    expect [tries_of("p1"), tries_of("p2"), tries_of("p3")] == [1, 1, 1]
+  })
+}
+
 test "staff see each spec, newest first, and how its recheck is going" {
   with_server(() => {
     requeue_poem()

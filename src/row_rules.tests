@@ -1,6 +1,7 @@
 // These tests write to the tables directly, as a faulty route would.
 import fake_net
 import sql
+import tasks
 import server/db { Schema }
 import server/test_db
 import ./database
@@ -13,6 +14,12 @@ fn commit(statements: [sql.Statement]) {
   db.transaction(tx => {
     for statement in statements { tx.execute(statement) }
   })
+}
+
+// Returns "saved", or why they weren't.
+fn try_commit(statements: [sql.Statement]) -> Text {
+  commit(statements) catch e { return "{e.status} {e.detail()}" }
+  "saved"
 }
 
 // Spec 2 is in force. It has left item 1 alone, and requeued the others, which it would accept as
@@ -45,15 +52,13 @@ fn fill_archive() {
   ])
 }
 
-// Sends `statements` to that archive in one transaction, once `earlier` has been saved. Returns
-// "saved", or why they weren't.
+// Sends `statements` to that archive in one transaction, once `earlier` has been saved.
 fn outcome(statements: [sql.Statement], earlier: [sql.Statement] = []) -> Text {
   test_db.connect(db.all_read_committed(), connection => {
     with db.Pool = db.new_pool(), db.Db = connection {
       fill_archive()
       commit(earlier)
-      commit(statements) catch e { return "{e.status} {e.detail()}" }
-      "saved"
+      try_commit(statements)
     }
   })
 }
@@ -152,6 +157,14 @@ test "an item can't enter the queue, move in it or leave it without its verdict"
   expect outcome([change]) == broke("verdict_fits_item")
 }
 
+fn new_item(loudness: Str, peak: Str) -> sql.Statement {
+  """
+    insert into item (reference, title, measured_on, loudness, loudness_uncertainty, true_peak,
+      peak_uncertainty)
+    values ('new', 'New', '2021-06-01', {loudness}::text::numeric, 0.1, {peak}::text::numeric, 0.2)
+    """
+}
+
 test "a new item needs the verdict that its reading earns, to the hundredth" {
   (loudness, peak, fitting) = each(
     ("-25", "-1", "compliant"),
@@ -162,13 +175,8 @@ test "a new item needs the verdict that its reading earns, to the hundredth" {
   )
 
   (spec, verdict) = (each(1, 2), each("compliant", "noncompliant"))
-  add_item: sql.Statement = """
-    insert into item (reference, title, measured_on, loudness, loudness_uncertainty, true_peak,
-      peak_uncertainty)
-    values ('new', 'New', '2021-06-01', {loudness}::text::numeric, 0.1, {peak}::text::numeric, 0.2)
-    """
-
-  expect outcome([add_item, "insert into ruling values (5, {spec}, {verdict}, false)"])
+  ruling: sql.Statement = "insert into ruling values (5, {spec}, {verdict}, false)"
+  expect outcome([new_item(loudness, peak), ruling])
     == if spec == 2 and verdict == fitting { "saved" } else { broke("verdict_fits_item") }
 }
 
@@ -193,6 +201,30 @@ test "a new spec has to give every item the verdict that fits it" {
 
 test "a new spec can't skip an item" {
   expect outcome(widen_except(each(1..=4))) == broke("verdict_fits_item")
+}
+
+test "a new spec waits for an item that's being added, and can't skip that either" {
+  test_db.connect(db.all_read_committed(), connection => {
+    with db.Pool = db.new_pool(), db.Db = connection {
+      fill_archive()
+      outcomes = tasks.map_index(2, at => {
+        if at == 0 {
+          db.transaction_no_retry(tx => {
+            tx.execute(new_item("-24", "-6"))
+            tx.execute("insert into ruling values (5, 2, 'compliant', false)")
+            _ = tasks.sleep(2s)
+          })
+
+          "saved"
+        } else {
+          _ = tasks.sleep(1s)
+          try_commit(widen_except(none))
+        }
+      })
+
+      expect outcomes == ["saved", broke("verdict_fits_item")]
+    }
+  })
 }
 
 test "an earlier spec that waits for a measurement has to get its outcome too" {
