@@ -134,6 +134,14 @@ test "only an admin hands out tokens, and a new token ends the last one" {
   })
 }
 
+test "the server won't start with an admin's token that could be guessed"
+    with Keys, KeyChecks = FakeKeys.with_keys([("ADMIN_TOKEN", "only 15 letters".bytes)]) {
+  scenarios.run(main, autostart: false, () => {
+    ended = scenarios.run_command("")
+    expect ended.exit_code == 2 and ended.stderr.contains("under 16 bytes")
+  })
+}
+
 // The archive isn't divided, so the two "customers" are just two sets of accounts.
 fn set_up_people(name: Str) -> Customer {
   engineer = add_account("{name} engineer", "engineer")
@@ -380,7 +388,7 @@ fn give_up_on_poem() {
 test "only what's requeued is measured, once, and its new reading decides" {
   with_server(() => {
     Peers.answer("drama", reading("-23.2"))
-    Peers.answer("poem", reading("-24.5", "0.3"))
+    Peers.answer("poem", reading("-24.5", "0.3"), status: 201)
     _ = enter_spec("-23")
     _ = add_items([item("news", "-23.5"), item("drama", "-22.5"), item("poem", "-24.5")])
     _ = enter_spec("-24")
@@ -395,7 +403,7 @@ test "only what's requeued is measured, once, and its new reading decides" {
 test "an answer that isn't a reading is a failure, and the next try can mend it" {
   with_server(() => {
     match each(0..5) {
-      0 => Peers.answer("poem", reading("-24.5"), status: 404)
+      0 => Peers.answer("poem", reading("-24.5"), status: each(300, 404))
       1 => Peers.answer("poem", `{"loudness":-24.5}`)
       2 => Peers.answer("poem", reading("-24.505"))
       3 => Peers.answer("poem", reading("-24.5").replace("0.1", "-0.1"))
@@ -505,6 +513,37 @@ test "a meter that never answers is a failure" {
   with_server(meter_timeout: 10s, () => {
     requeue_poem()
     expect come_to_be("failed")
+  })
+}
+
+test "a try that a crash cuts short is made again in about five minutes, and doesn't count" {
+  with_server(() => {
+    requeue_poem()
+    wait(2s)
+    restart_after(4m)
+
+    // The same lease keeps an answer from being asked for again while it waits for a long change.
+    wait(10s)
+    expect Peers.orders.size == 1
+    expect becomes_true(1m, () => Peers.orders.size == 2)
+
+    Peers.answer("poem", "", status: 500)
+    restart_after(6m)
+    wait_out_the_delays()
+    expect come_to_be("given_up") and Peers.orders.size == 2 + 6
+  })
+}
+
+test "the meter is asked for no more than its slots at once, and the rest get their turns" {
+  with_server(() => {
+    names = List.filled_by(6, at => "p{at}")
+    for name in names { Peers.answer(name, reading("-24.5"), delay: 10s) }
+    _ = enter_spec("-23")
+    _ = add_items(names.map(name => item(name, "-24.5")))
+    _ = enter_spec("-24")
+    wait(5s)
+    expect Peers.orders.size == 4
+    expect come_to_be("", `verdict != "compliant"`) and Peers.orders.size == 6
   })
 }
 
@@ -683,7 +722,8 @@ test "staff see each spec, newest first, and how its recheck is going" {
     expect listed(sam.get("/specs"), "requeued") == "1 0"
     expect sam.get("/specs/2").json_at("verdicts")
       == `{"compliant":2,"noncompliant":0,"pending":1,"failed":0,"given_up":0}`
-    expect sam.get("/specs/1").int_at("verdicts.noncompliant") == 1
+    expect sam.get("/specs/1").json_at("verdicts")
+      == `{"compliant":0,"noncompliant":1,"pending":0,"failed":0,"given_up":0}`
     expect sam.get("/specs/3").status() == 404
     expect anonymous().get(each("/specs", "/specs/1")).status() == 401
   })
