@@ -53,7 +53,9 @@ An item that a change doesn't requeue keeps its verdict. If it's still waiting f
 
 **The meter** is sent `POST /measurements` with `{"reference": "news-0412"}`. It has to answer with a 2xx and a reading, in the form above. Anything else is a failure. After a crash, a call may be repeated, so each try of one measurement has the same `Idempotency-Key`.
 
-**Size.** With a million items on four cores, a change of spec took 20 to 30 seconds, and a search up to about a second. During a change, searches go on and other writes wait.
+**Size.** With a million items on four cores, a change of spec took 28 to 35 seconds, of which the database's checks were about 7, and a search up to about a second. During a change, searches go on and other writes wait.
+
+**Upgrading from the first release.** The migrations check every stored verdict. While the old build is still serving, it gets a 500 for a change of spec that requeues an item that was given up, so enter specs once it has stopped.
 
 ## What's proved
 These hold of the functions that decide, in src/loudness.stet and src/recheck.stet, for every reading and every pair of specs:
@@ -61,15 +63,29 @@ These hold of the functions that decide, in src/loudness.stet and src/recheck.st
 - At a change, an item that isn't requeued gets the same verdict under both specs. If its measurement is open, they go on agreeing until a reading comes, and then on any that's within the old one's uncertainty.
 - An item that is requeued is pending or failed, and is to be queued unless it's in the queue already.
 - An item that's pending, failed or given up is never judged compliant, whatever the spec.
-- Each failure sets a next try, after a longer delay than the last, until the sixth gives the item up.
+- Each failure sets a next try, after a longer delay than the last, until the sixth gives the item up, with the reason.
+
+These hold of the code around them:
+- When a try's outcome is saved, the item is written as measured only if the try gave a reading, and with that reading. Otherwise it's written as failed or given up.
+- A change of spec locks the archive before it looks up the spec in force, and compares the archive at most once. New items are inserted before their spec is looked up.
+- Every route but `/healthz` needs a sign-in. The compiler also checks that only the six routes that `POST`, and the measuring job, write to the tables.
+
+The proofs stop at the SQL. They know which calls are made, but not which rows a statement reads or changes, or what a lock holds off.
 
 ## What's checked at run time
-Postgres refuses a commit that breaks one of these, whichever route or job made it (src/row_rules.stet):
+Postgres refuses a commit that breaks one of these, whichever route or job made it (src/row_rules.stet and src/database.stet). They aren't proved, so a route that broke one would fail, and save nothing:
 - Every item has a verdict under the spec in force. It's pending, failed or given up exactly when the item's measurement is, and otherwise it's what the item's reading earns. The same goes for an earlier spec that waits for a measurement, until that settles its verdict.
 - At a change of spec, an item that isn't requeued has the verdict that it had, and one that is requeued is in the queue.
 - A verdict of compliant or noncompliant is never rewritten, no verdict is removed, and a spec's limits never change.
 - Only an item that's in the queue gets a new reading, or becomes measured.
-- An item has one verdict under a spec, so a change can't record it as requeued twice. Each stay in the queue counts as one measurement, and always has a time for its next try.
+- An item has one verdict under a spec, so a change can't record it as requeued twice.
+- A queued item has a time for its next try. The count behind the meter's `Idempotency-Key` goes up by one when an item enters the queue, and at no other time.
 
 ## What's only tested
-Everything around those functions: that every item is put through them and their answers are saved, that each requeued item is measured once, the timing of retries, searches, reports and roles. src/main.tests runs the server with races, crashes and lost replies. test/archive.py runs two copies of the built program, and compares them with a plain model. slow/long_change.py is run by hand.
+- That a change puts each item's stored reading and the right two specs through the proved rule, and so requeues exactly the right items.
+- That each queued item is tried when it's due, and measured once, and which of the meter's answers count as a reading.
+- That searches, counts and the report show what's saved, and that a retry takes only the items that it's asked for.
+- Who a token belongs to, and what each role may do. A stranger's replies don't depend on the archive, and tokens stay out of the log and the database, except as hashes.
+- That valid requests are accepted, and that the database's rules refuse what they should.
+
+src/main.tests runs the server with races, crashes, lost replies and generated requests, and compares it with the plain model in src/model.tests. src/row_rules.tests sends bad writes straight to the database. test/archive.py runs two copies of the built program on 13,000 items, against a model of its own. slow/long_change.py is run by hand.
