@@ -134,6 +134,14 @@ test "only an admin hands out tokens, and a new token ends the last one" {
   })
 }
 
+test "the first admin's token is the setting, so no request can replace it" {
+  with_server(() => {
+    refused = admin().post("/accounts/1/token", "")
+    expect refused.status() == 409 and refused.contains("ADMIN_TOKEN")
+    expect admin().get("/specs").status() == 200
+  })
+}
+
 test "the server won't start with an admin's token that could be guessed"
     with Keys, KeyChecks = FakeKeys.with_keys([("ADMIN_TOKEN", "only 15 letters".bytes)]) {
   scenarios.run(main, autostart: false, () => {
