@@ -142,6 +142,27 @@ test "the first admin's token is the setting, so no request can replace it" {
   })
 }
 
+type AccountId = Int where 1 <= it <= 3
+type AccountIds = List<AccountId> where it.size <= 6
+
+test "an account has one token that works, which is the last that it was given" (ids: AccountIds) {
+  with_server(() => {
+    _ = admin().post("/accounts", `{"name":"ann","role":"admin"}`)
+    _ = admin().post("/accounts", `{"name":"sam","role":"staff"}`)
+    var given: List<(Int, Text)> = [(1, admin_token)]
+    for id in ids {
+      reply = admin().post("/accounts/{id}/token", "")
+      expect reply.status() == 201 or id == 1
+      if reply.status() == 201 { given.push((id, reply.text_at("token"))) }
+      for at, (owner, token) in given {
+        is_last = given[at + 1..].all(later => later.0 != owner)
+        expect with_token("someone", token).get("/specs").status()
+          == if is_last { 200 } else { 401 }
+      }
+    }
+  })
+}
+
 test "the server won't start with an admin's token that could be guessed"
     with Keys, KeyChecks = FakeKeys.with_keys([("ADMIN_TOKEN", "only 15 letters".bytes)]) {
   scenarios.run(main, autostart: false, () => {
