@@ -13,6 +13,7 @@
 4. One spec change never queues the same item twice.
 5. A queued item is never forgotten: it's measured, with growing delays after failures, or it's given up and reported.
 6. Only an engineer changes the spec or the archive, and only staff can read them.
+7. An account has at most one token that works.
 
 ## Other rules
 - Items can't be added until there's a spec. They and specs are never edited or deleted, except that a measurement replaces an item's reading.

@@ -40,7 +40,7 @@ Each takes a bearer token. An admin may do what an engineer may, and an engineer
 | `GET /given-up` | staff | The measurements that were given up, each with its last error. They're also logged |
 | `POST /given-up/:id/retry`, `POST /given-up/retry` | engineer | Queues one of them again, or all |
 | `POST /accounts` | admin | Adds an account, as in `{"name": "ann", "role": "engineer"}` |
-| `POST /accounts/:id/token` | admin | Gives the account a new token, and ends its last one |
+| `POST /accounts/:id/token` | admin | Gives the account a new token, and ends its last one. The first admin, account 1, gets a 409, since its only token is `ADMIN_TOKEN` |
 | `GET /healthz` | anyone | Whether the server is up. It needs no token |
 
 Levels are in LUFS and dBTP, and are stored exactly, in hundredths. One with a finer fraction is refused, and not rounded.
@@ -55,7 +55,7 @@ An item that a change doesn't requeue keeps its verdict. If it's still waiting f
 
 **Size.** With a million items on four cores, a change of spec took 28 to 35 seconds, of which the database's checks were about 7, and a search up to about a second. During a change, searches go on and other writes wait.
 
-**Upgrading from the first release.** The migrations check every stored verdict. While the old build is still serving, it gets a 500 for a change of spec that requeues an item that was given up, so enter specs once it has stopped.
+**Upgrading from the first release.** The migrations check every stored verdict. While the old build is still serving, it gets a 500 for a change of spec that requeues an item that was given up, so enter specs once it has stopped. If `POST /accounts/1/token` was ever used, the upgrade ends that token.
 
 ## What's proved
 These hold of the functions that decide, in src/loudness.stet and src/recheck.stet, for every reading and every pair of specs:
@@ -79,6 +79,7 @@ Postgres refuses a commit that breaks one of these, whichever route or job made 
 - A verdict of compliant or noncompliant is never rewritten, no verdict is removed, and a spec's limits never change.
 - Only an item that's in the queue gets a new reading, or becomes measured.
 - An item has one verdict under a spec, so a change can't record it as requeued twice.
+- The first admin has no stored token, so changing `ADMIN_TOKEN` ends its only one.
 - A queued item has a time for its next try. The count behind the meter's `Idempotency-Key` goes up by one when an item enters the queue, and at no other time.
 
 ## What's only tested

@@ -97,5 +97,14 @@ pub Migrations is db.Schema {
     row_rules.reopen_requeued,
     row_rules.check_stored_verdicts,
     row_rules.check_carry_over,
+    // A stored token would be a second one, which changing ADMIN_TOKEN wouldn't end.
+    db.step(
+      "first_admin_stores_no_token",
+      """
+        update account set token_hash = null where id = 1;
+        alter table account
+          add constraint first_admin_stores_no_token check (id <> 1 or token_hash is null)
+        """,
+    ).ignorable(),
   ]
 }

@@ -50,6 +50,13 @@ fn with_server(meter_timeout: Duration = 1h, inserts: [Sql] = [], scene: fn()) {
   test_db.run(main, database.Migrations.steps, settings: settings, inserts: inserts, scene)
 }
 
+// The server starts on a database of the first release's, which has these rows.
+fn with_upgrade(stored: Sql, scene: fn()) {
+  first_release = database.Migrations.steps[..9]
+  settings: [Str] = ["METER_URL={peer_address("meter")}", "METER_TOKEN=meter-token"]
+  test_db.run(main, first_release, settings: settings, inserts: [stored], scene)
+}
+
 // The archive starts with a spec, and three items that were given up.
 fn with_given_up(scene: fn()) {
   archive: Sql = """
@@ -139,6 +146,19 @@ test "the first admin's token is the setting, so no request can replace it" {
     refused = admin().post("/accounts/1/token", "")
     expect refused.status() == 409 and refused.contains("ADMIN_TOKEN")
     expect admin().get("/specs").status() == 200
+  })
+}
+
+test "an upgrade ends a token that an older build gave the first admin, and no other" {
+  (first, second) = ("1".repeat(32), "2".repeat(32))
+  stored: Sql = """
+    update account set token_hash = sha256(repeat('1', 32)::bytea);
+    insert into account (name, role, token_hash) values ('ann', 'admin', sha256(repeat('2', 32)::bytea))
+    """
+
+  with_upgrade(stored, () => {
+    expect with_token("admin", first).get("/specs").status() == 401
+    expect with_token("ann", second).get("/specs").status() == 200
   })
 }
 
@@ -645,9 +665,7 @@ test "an upgrade reopens what an older build left given up, though it was queued
       (2, 1, 'given_up', true), (2, 2, 'given_up', false)
     """
 
-  first_release = database.Migrations.steps[..9]
-  settings: [Str] = ["METER_URL={peer_address("meter")}", "METER_TOKEN=meter-token"]
-  test_db.run(main, first_release, settings: settings, inserts: [stale], () => {
+  with_upgrade(stale, () => {
     expect verdicts("spec_id >= 1") == "pending pending given_up given_up"
   })
 }

@@ -67,6 +67,11 @@ fn broke(rule: Str) -> Text { "500 it broke the rule {rule}" }
 
 // ## What may change
 
+test "the first admin can't be given a stored token" {
+  expect outcome(["update account set token_hash = 'hash' where id = 1"])
+    .contains("first_admin_stores_no_token")
+}
+
 test "a settled verdict is never rewritten, and nor is what a change requeued" {
   expect outcome([
     each<sql.Statement>(
