@@ -610,22 +610,44 @@ test "a measurement that's saved as the spec changes reaches both specs" {
   })
 }
 
+// Stands in for a change of spec that lasts as long as `meanwhile` does.
+fn with_archive_locked(meanwhile: fn()) {
+  var connection = test_db.of_scene()
+  connection.idle_transaction_timeout = 1h
+  with db.Pool = db.new_pool(), Db = connection {
+    db.transaction_no_retry(tx => {
+      _ = tx.execute_and_count("lock table item in exclusive mode")
+      meanwhile()
+    })
+  }
+}
+
 test "while a long change has the archive locked, searches go on and answers keep" {
   with_server(() => {
     Peers.answer("poem", reading("-24.5"), delay: 3s)
     requeue_poem()
     wait(2s)
-    var connection = test_db.of_scene()
-    connection.idle_transaction_timeout = 10m
-    with db.Pool = db.new_pool(), Db = connection {
-      db.transaction_no_retry(tx => {
-        _ = tx.execute_and_count("lock table item in exclusive mode")
-        wait(45s)
-        expect verdicts() == "pending"
-      })
-    }
+    with_archive_locked(() => {
+      wait(45s)
+      expect verdicts() == "pending"
+    })
 
     expect come_to_be("compliant") and Peers.orders.size == 1
+  })
+}
+
+test "an import waits for a change that takes as long as a million items do" {
+  with_server(() => {
+    _ = enter_spec("-23")
+    _ = tasks.all(
+      () => with_archive_locked(() => wait(36s)),
+      () => {
+        wait(1s)
+        expect add_items([item("news", "-23")]).status() == 201
+      },
+    )
+
+    expect verdicts() == "compliant"
   })
 }
 
