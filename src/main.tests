@@ -651,6 +651,40 @@ test "an import waits for a change that takes as long as a million items do" {
   })
 }
 
+// A body that the route accepts. A new route that takes one has to be added here.
+fn valid_body(route: Str) -> Text {
+  match route {
+    "/accounts" => `{"name":"ann","role":"staff"}`
+    "/items" => "\{\"items\":[{item("news", "-23")}]}"
+    "/specs" => `{"name":"House","limits":{"target":-23,"tolerance":1,"peak_ceiling":-1}}`
+    else => ""
+  }
+}
+
+test "every write outlasts the longest change, even when waiting writes have all the connections" {
+  set_time_limit(5m)
+  with_given_up(() => {
+    _ = add_account("sam", "staff")
+    (method, route) = each(scenarios.served_routes().filter(served => served.0 != "GET"))
+    patient = admin().with_timeout(1h)
+    _ = tasks.all(
+      () => with_archive_locked(() => {
+        wait(29m)
+        expect verdicts() == "given_up given_up given_up"
+      }),
+      () => {
+        wait(1s)
+        tasks.map_index(16, _ => patient.post("/specs", valid_body("/specs")).status())
+      },
+      () => {
+        wait(2s)
+        reply = patient.call(method, route.replace(":id", "2"), valid_body(route))
+        expect reply.status() is 200 | 201
+      },
+    )
+  })
+}
+
 test "whatever fails, a change happens whole, and its measurement isn't lost" {
   set_time_limit(5m)
   with_server(meter_timeout: 10s, () => {
