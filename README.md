@@ -53,7 +53,7 @@ An item that a change doesn't requeue keeps its verdict. If it's still waiting f
 
 **The meter** is sent `POST /measurements` with `{"reference": "news-0412"}`. It has to answer with a 2xx and a reading, in the form above. Anything else is a failure. After a crash, a call may be repeated, so each try of one measurement has the same `Idempotency-Key`.
 
-**Size.** With a million items on four cores, a change of spec took 28 to 35 seconds, of which the database's checks were about 7, and a search up to about a second. During a change, searches go on and other writes wait.
+**Size.** With a million items on four cores, a change of spec took 28 to 35 seconds, of which the database's checks were about 7, and a search up to about a second. During a change, searches go on, and other writes wait for up to 30 minutes, which is as long as a change may take.
 
 **Upgrading from the first release.** The migrations check every stored verdict. While the old build is still serving, it gets a 500 for a change of spec that requeues an item that was given up, so enter specs once it has stopped. If `POST /accounts/1/token` was ever used, the upgrade ends that token.
 

@@ -8,12 +8,15 @@ import server/http { Created }
 import server/row
 import server/verbs { Verbs }
 import ./access { Admin, Role }
+import ./changeover
 
 pub fn add_routes(edit router: http.Router<Text>) {
-  router.change("POST /accounts", add_account)
+  router.with(http.Options { time_limit: changeover.time_limit }, group => {
+    group.change("POST /accounts", add_account)
 
-  // A token is never stored, so a retry can't be sent the same one. It gets a new one.
-  router.change("POST /accounts/:id/token", replace_token, key: :ignored)
+    // A token is never stored, so a retry can't be sent the same one. It gets a new one.
+    group.change("POST /accounts/:id/token", replace_token, key: :ignored)
+  })
 }
 
 type Name = Text where 1 <= it.char_count() <= 100

@@ -8,6 +8,10 @@ import ./recheck { Item, Spec }
 
 const batch_size = 5000
 
+// How long a change may take. Every route that writes needs this limit, since it may wait that long
+// for the archive, or for a connection that a waiting write has.
+pub const time_limit = 30m
+
 // Keeps every other write to the archive waiting until the commit, and lets searches go on. Those
 // writes have to lock or write an item before they read a spec or a ruling.
 pub fn lock_archive(edit tx: Tx) { tx.execute("lock table item in exclusive mode") }

@@ -8,14 +8,15 @@ import server/http
 import server/owned
 import server/verbs { Verbs }
 import ./access { Engineer, Staff }
+import ./changeover
 import ./measuring
 
 pub fn add_routes(edit router: http.Router<Text>) {
   router.read("GET /given-up", report)
-  router.change("POST /given-up/:id/retry", retry_one)
 
-  // After a long outage of the meter, this may be much of the archive.
-  router.with(http.Options { time_limit: 30m, cpu: 60s }, group => {
+  // After a long outage of the meter, a retry of all may be much of the archive.
+  router.with(http.Options { time_limit: changeover.time_limit, cpu: 60s }, group => {
+    group.change("POST /given-up/:id/retry", retry_one)
     group.change("POST /given-up/retry", retry_all)
   })
 }

@@ -7,14 +7,14 @@ import server/db { Tx }
 import server/http { Created }
 import server/verbs { Verbs }
 import ./access { Engineer }
+import ./changeover
 import ./loudness { Reading }
 import ./recheck { Item, Ruling, Spec }
 import ./specs
 
 pub fn add_routes(edit router: http.Router<Text>) {
-  router.with(http.Options { max_body: 10 << 20, cpu: 2s }, group => {
-    group.change("POST /items", add_items)
-  })
+  options = http.Options { time_limit: changeover.time_limit, max_body: 10 << 20, cpu: 2s }
+  router.with(options, group => group.change("POST /items", add_items))
 }
 
 type Reference = Text where 1 <= it.char_count() <= 200

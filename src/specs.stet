@@ -18,7 +18,7 @@ pub fn add_routes(edit router: http.Router<Text>) {
   router.read("GET /specs/:id", show_spec)
 
   // This reads the whole archive.
-  router.with(http.Options { time_limit: 30m, cpu: 60s }, group => {
+  router.with(http.Options { time_limit: changeover.time_limit, cpu: 60s }, group => {
     group.change("POST /specs", enter_spec)
   })
 }
