@@ -616,7 +616,8 @@ fn with_archive_locked(meanwhile: fn()) {
   connection.idle_transaction_timeout = 1h
   with db.Pool = db.new_pool(), Db = connection {
     db.transaction_no_retry(tx => {
-      _ = tx.execute_and_count("lock table item in exclusive mode")
+      changeover.lock_archive(edit tx)
+      _ = tx.one<Int>("select 1")  // The lock is only sent with the next read.
       meanwhile()
     })
   }
@@ -633,6 +634,20 @@ test "while a long change has the archive locked, searches go on and answers kee
     })
 
     expect come_to_be("compliant") and Peers.orders.size == 1
+  })
+}
+
+// With a weaker lock they'd deadlock, and one would have to compare the archive again.
+test "a change doesn't get the archive until the one before it has ended" {
+  with_server(() => {
+    began = Clock.now()
+    _ = tasks.all(
+      () => with_archive_locked(() => wait(5s)),
+      () => {
+        wait(1s)
+        with_archive_locked(() => { expect Clock.now() >= began + 5s })
+      },
+    )
   })
 }
 
