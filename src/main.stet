@@ -35,12 +35,12 @@ claim before changeover.compare_archive(_, _, _) inside specs.enter_spec {
   changeover.lock_archive called and not changeover.compare_archive called
 }
 
-fn add_routes(edit router: http.Router<Text>, meter: Meter) {
-  // No route is public but the health check.
-  claim before http.Router.adds(_, route, _) {
-    route.entry is :credential | :staff or route.text == "GET /healthz"
-  }
+// No route is public but the health check.
+claim before http.Router.adds(_, route, _) {
+  route.entry is :credential | :staff or route.text == "GET /healthz"
+}
 
+fn add_routes(edit router: http.Router<Text>, meter: Meter) {
   accounts.add_routes(edit router)
   given_up.add_routes(edit router)
   items.add_routes(edit router)
