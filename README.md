@@ -49,11 +49,11 @@ Levels are in LUFS and dBTP, and are stored exactly, in hundredths. One with a f
 
 An item that a change doesn't requeue keeps its verdict. If it's still waiting for an earlier change's measurement, both specs wait, and each judges the new reading. So they can end up differing, but only if that reading is outside the old one's uncertainty.
 
-**Searches.** A result is an item with its verdict under one spec. That's the spec in force, unless the filter names `spec_id` or `spec_name`. A filter has `=`, `!=`, `<`, `<=`, `>`, `>=`, `in (…)`, `contains`, `and`, `or` and `not`, and a sort looks like `-aired_on,title`. The fields are `verdict`, `spec_id`, `spec_name`, `was_requeued`, `aired_on`, `measured_on`, `id`, `reference`, `title` and the four of a reading.
+**Searches.** A result is an item with its verdict under one spec. That's the spec in force, unless the filter names `spec_id` or `spec_name` anywhere. Several specs may have one name, and the spec in force may change between pages, so for a report, name a `spec_id`. A filter has `=`, `!=`, `<`, `<=`, `>`, `>=`, `in (…)`, `contains`, `and`, `or` and `not`, and a sort looks like `-aired_on,title`. The fields are `verdict`, `spec_id`, `spec_name`, `was_requeued`, `aired_on`, `measured_on`, `id`, `reference`, `title` and the four of a reading.
 
 **The meter** is sent `POST /measurements` with `{"reference": "news-0412"}`. It has to answer with a 2xx and a reading, in the form above. Anything else is a failure. After a crash, a call may be repeated, so each try of one measurement has the same `Idempotency-Key`.
 
-**Size.** With a million items on four cores, a change of spec took 28 to 35 seconds, of which the database's checks were about 7, and a search up to about a second. During a change, searches go on, and other writes wait for up to 30 minutes, which is as long as a change may take.
+**Size.** With a million items on four cores, a change of spec took 28 to 35 seconds, of which the database's checks were about 7. After an outage that gave up 570,000 of them, a change that requeued those took 80 seconds, and a retry of them all up to 103. A search of the spec in force took up to about a second, and one of seven specs up to 5. During a change, searches go on, and other writes wait for up to 30 minutes, which is as long as a change may take. If it takes over five, a program whose answer was waiting to be saved may be asked for again.
 
 **Upgrading from the first release.** The migrations check every stored verdict. While the old build is still serving, it gets a 500 for a change of spec that requeues an item that was given up, so enter specs once it has stopped. If `POST /accounts/1/token` was ever used, the upgrade ends that token.
 
@@ -62,7 +62,7 @@ These hold of the functions that decide, in src/loudness.stet and src/recheck.st
 - An item is requeued exactly when some loudness and peak within its uncertainty pass one spec and not the other. A spec with the same limits as the last requeues nothing.
 - At a change, an item that isn't requeued gets the same verdict under both specs. If its measurement is open, they go on agreeing until a reading comes, and then on any that's within the old one's uncertainty.
 - An item that is requeued is pending or failed, and is to be queued unless it's in the queue already.
-- An item that's pending, failed or given up is never judged compliant, whatever the spec.
+- While an item is pending, failed or given up, no spec judges it compliant. A verdict that an earlier spec had already settled stands, and may be compliant.
 - Each failure sets a next try, after a longer delay than the last, until the sixth gives the item up, with the reason.
 
 These hold of the code around them:
@@ -74,7 +74,7 @@ The proofs stop at the SQL. They know which calls are made, but not which rows a
 
 ## What's checked at run time
 Postgres refuses a commit that breaks one of these, whichever route or job made it (src/row_rules.stet and src/database.stet). They aren't proved, so a route that broke one would fail, and save nothing:
-- Every item has a verdict under the spec in force. It's pending, failed or given up exactly when the item's measurement is, and otherwise it's what the item's reading earns. The same goes for an earlier spec that waits for a measurement, until that settles its verdict.
+- Every item has a verdict under the spec in force. It's pending, failed or given up exactly when the item's measurement is, and otherwise it's what the item's reading earns. The same goes for an earlier spec that waits for a measurement, until that settles its verdict. Adding a verdict under an earlier spec, which no route does, isn't checked.
 - At a change of spec, an item that isn't requeued has the verdict that it had, and one that is requeued is in the queue.
 - A verdict of compliant or noncompliant is never rewritten, no verdict is removed, and a spec's limits never change.
 - Only an item that's in the queue gets a new reading, or becomes measured.
@@ -87,6 +87,7 @@ Postgres refuses a commit that breaks one of these, whichever route or job made 
 - That each queued item is tried when it's due, and measured once, and which of the meter's answers count as a reading.
 - That searches, counts and the report show what's saved, and that a retry takes only the items that it's asked for.
 - Who a token belongs to, and what each role may do. A stranger's replies don't depend on the archive, and tokens stay out of the log and the database, except as hashes.
+- That changes of spec take turns, and that every other write waits for one.
 - That valid requests are accepted, and that the database's rules refuse what they should.
 
 src/main.tests runs the server with races, crashes, lost replies and generated requests, and compares it with the plain model in src/model.tests. src/row_rules.tests sends bad writes straight to the database. test/archive.py runs two copies of the built program on 13,000 items, against a model of its own. slow/long_change.py is run by hand.
