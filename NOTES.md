@@ -1,6 +1,12 @@
 # Notes
 
 ## Open questions about the spec
+- **May an item that wasn't requeued end up with different verdicts?** SPEC.md says no, but it can if a change comes while the item waits for an earlier change's measurement, and the new reading is outside the old one's uncertainty (rule 2). The alternative is to count every waiting item as requeued, which breaks SPEC.md's "exactly when".
+- **Can a mistake be taken back?** No. After a target of 23 is entered for -23, and corrected, every item that was compliant stays pending until it's measured, which may take weeks. Nor can an imported reading be corrected. The alternative is a way to withdraw the last spec.
+- **Does the meter repeat a failure when it sees the same `Idempotency-Key`?** It's taken not to, so all six tries share a key. If it does, one passing fault gives the item up, and each failure would need a new key.
+- **Should an outage of the meter use up tries?** It does, so one of about six hours can give up the whole queue, until an engineer retries it. The alternative is to pause the queue.
+- **Should a search that may mislead be refused?** Only a misspelled verdict or field is. An unknown spec matches nothing, and a parameter such as `?verdict=failed` is ignored. A name that two specs share matches both, so an item can show as compliant under the older one. If the spec changes between pages, later pages show the new one, and may repeat or miss an item.
+- **Should an old verdict keep the reading that earned it?** It doesn't, so it may be shown beside a later reading that contradicts it. The alternative is to keep every reading.
 - **Does a change of the ceiling alone requeue anything?** SPEC.md's rule speaks of "a loudness", but it also lists the ceiling among the changes, and wants the same verdict for every item that isn't requeued. So a reading is taken to be a loudness and a true peak, each widened by an uncertainty of its own, and an item is requeued if the verdicts differ anywhere in that range.
 - **What's the verdict when the uncertainty straddles a limit?** It goes by the measured values. The uncertainty only decides what's requeued.
 - **Is there more than one spec at a time?** No: the archive has one, and each new spec replaces the last.
@@ -20,6 +26,7 @@
 - An item that's added is judged by its stored reading, and has no verdict under earlier specs.
 - A verdict of compliant or noncompliant is never rewritten. A search always shows the item's latest reading, so an old spec's verdict may come from an earlier one.
 - A change that requeues an item that's already in the queue doesn't add a measurement, or reset its tries. One that requeues an item that was given up gives it six more, and it's pending again under every spec that had given it up.
-- Any failure counts toward the six, even a meter that's down. A try that this server's own crash cuts short doesn't, and is made again within about five minutes.
+- Any failure counts toward the six. A try that this server's own crash cuts short doesn't, and is made again within about five minutes.
+- A token is checked when a request arrives, so a write that's waiting for a change is saved even if its token is replaced meanwhile.
 - A search that compares `verdict` for equality with a word that isn't a verdict is refused.
 - A level is within ±999.99, and a tolerance or an uncertainty is from 0 to 999.99. A reference or a spec's name has up to 200 characters, and a title 500. Dates of measurement are in UTC.
