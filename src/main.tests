@@ -22,16 +22,30 @@ const admin_token: Str = "the admin's token for tests"
 with Keys, KeyChecks =
   FakeKeys.with_keys([("DATABASE_URL", "".bytes), ("ADMIN_TOKEN", admin_token.bytes)])
 
-// It answers as the test says, and takes an hour over a program that the test hasn't mentioned.
-shared type FakeMeter { answers: Map<Text, FakeResponse> = Map(), orders: List<PeerRequest> = [] }
+// It answers as the test says, and takes an hour over a program that the test hasn't mentioned. If
+// it `repeats`, a key that it has answered gets the same answer again.
+shared type FakeMeter {
+  answers: Map<Text, FakeResponse> = Map(),
+  orders: List<PeerRequest> = [],
+  repeats: Bool = false,
+  answered: Map<Text, FakeResponse> = Map(),
+}
 
 FakeMeter is Peers {
   fn respond(edit self, request: PeerRequest) -> FakeResponse {
     expect request.route is ["POST", "measurements"]
     expect request.header("authorization") == "Bearer meter-token"
     @orders.push(request)
-    @answers.get(request.text_at("reference")) else FakeResponse { delay_ms: 3_600_000 }
+    if @repeats and @answered.get(key_of(request)) is some(earlier) { return earlier }
+    answer = @answers.get(request.text_at("reference"))
+      else return FakeResponse { delay_ms: 3_600_000 }
+    @answered[key_of(request)] = answer
+    answer
   }
+}
+
+fn key_of(order: PeerRequest) -> Text {
+  order.header("idempotency-key") else panic("every call has a key")
 }
 
 fn FakeMeter.answer(edit self, reference: Str, body: Str, status: Int = 200, delay: Duration = 0s) {
@@ -127,6 +141,13 @@ fn listed(page: Reply, field: Str) -> Text {
 
 fn references(filter: Str) -> Text { listed(find(filter), "reference") }
 fn verdicts(filter: Str = "") -> Text { listed(find(filter), "verdict") }
+
+// Two specs that share a name, of which the second requeues only item a.
+fn usual_start() {
+  _ = enter_spec("-23", name: "R 128")
+  _ = add_items([item("a", "-22.45", "-3"), item("b", "-23", "-3"), item("c", "-30", "-3")])
+  expect enter_spec("-23", "0.5", name: "R 128").int_at("requeued") == 1
+}
 
 // ## Accounts
 
@@ -738,6 +759,58 @@ test "an upgrade reopens what an older build left given up, though it was queued
 
   with_upgrade(stale, () => {
     expect verdicts("spec_id >= 1") == "pending pending given_up given_up"
+  })
+}
+
+// ## The meter's keys
+
+// The key of each call so far, numbered in the order that they first came.
+fn key_numbers() -> List<Int> {
+  var numbers = Map<Text, Int>()
+  Peers.orders.map(order => numbers.get_or_insert(key_of(order), numbers.size + 1))
+}
+
+test "one bad answer costs one try, though the meter repeats its answer to a key" {
+  with_server(() => {
+    Peers.repeats = true
+    Peers.answer("a", `{"error":"busy"}`, status: each(500, 200))
+    usual_start()
+    expect come_to_be("failed", `reference = "a"`)
+    Peers.answer("a", reading("-22.6", "-3"))
+    wait(1m)
+    expect come_to_be("compliant", `reference = "a" and spec_id = 2`)
+    expect key_numbers() == [1, 2]
+  })
+}
+
+test "a try that gets no answer keeps its key, and one that gets a 500 doesn't" {
+  with_server(meter_timeout: 10s, () => {
+    usual_start()
+    expect come_to_be("failed", `reference = "a"`)
+    Peers.answer("a", "", status: 500)
+    restart_after(1m)
+    wait(2s)
+    Peers.answer("a", reading("-22.6", "-3"))
+    restart_after(4m)
+    expect come_to_be("compliant", `reference = "a"`)
+    expect key_numbers() == [1, 1, 2]
+  })
+}
+
+test "six bad answers are to six keys, and a retry has a seventh" {
+  with_server(() => {
+    Peers.answer("a", "", status: 500)
+    usual_start()
+    wait(2s)
+    for delay in [1m, 4m, 16m, 64m, 256m] {
+      restart_after(delay)
+      wait(2s)
+    }
+
+    expect verdicts(`reference = "a"`) == "given_up" and key_numbers() == [1, 2, 3, 4, 5, 6]
+    expect admin().post("/given-up/1/retry", "").int_at("retried") == 1
+    wait(2s)
+    expect key_numbers() == [1, 2, 3, 4, 5, 6, 7]
   })
 }
 
