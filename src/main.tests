@@ -814,6 +814,84 @@ test "six bad answers are to six keys, and a retry has a seventh" {
   })
 }
 
+// How a try ends. `is_answer` says whether the meter answered it.
+table Ending  | is_answer: Bool {
+  measured    | true
+  error       | true
+  too_busy    | true
+  not_reading | true
+  too_long    | true
+  silence     | false
+  crash       | false
+}
+
+type Endings = List<Ending> where it.size <= 9
+
+// Programs p and q each get one try. If they've left the queue, a retry or a change puts them back.
+fn try_both(ending: Ending, prefers_retry: Bool) {
+  Peers.answers.clear()
+  for name in ["p", "q"] {
+    match ending {
+      :measured => Peers.answer(name, reading("-24.5"))
+      :error => Peers.answer(name, "", status: 500)
+      :too_busy => Peers.answer(name, "", status: 429)
+      :not_reading => Peers.answer(name, "\{}")
+      :too_long => Peers.answer(name, " ".repeat((1 << 20) + 1))
+      :silence | :crash => {}
+    }
+  }
+
+  shown = verdicts(`reference = "p"`)
+  if shown is "pending" | "failed" {
+    restart_after(5h)
+  } else if shown == "given_up" and prefers_retry {
+    expect admin().post("/given-up/retry", "").int_at("retried") == 2
+  } else {
+    is_even = admin().get("/specs").int_at("items.size") % 2 == 0
+    expect enter_spec(if is_even { "-23" } else { "-24" }).int_at("requeued") == 2
+  }
+
+  wait(if ending == :silence { 7s } else { 2s })
+}
+
+// Checks that a try has its program's last key if that wasn't answered, and otherwise one that no
+// program has had.
+fn check_keys(endings: [Ending], prefers_retry: Bool) {
+  with_server(meter_timeout: 5s, () => {
+    _ = enter_spec("-23")
+    _ = add_items([item("p", "-24.5"), item("q", "-24.5")])
+    var used = Set<Text>(), unanswered = Map<Text, Text>()
+    for ending in endings {
+      Peers.orders.clear()
+      try_both(ending, prefers_retry)
+      expect tries_of("p") == 1 and tries_of("q") == 1
+      for order in Peers.orders {
+        (name, key) = (order.text_at("reference"), key_of(order))
+        if unanswered.swap_remove(name) is some(kept) {
+          expect key == kept
+        } else {
+          expect not used.has(key)
+        }
+
+        used.add(key)
+        if not ending.is_answer { unanswered[name] = key }
+      }
+    }
+  })
+}
+
+test "a key is sent until it's answered, and never after" (endings: Endings, prefers_retry: Bool) {
+  set_time_limit(5m)
+  check_keys(endings, prefers_retry)
+}
+
+// Drawn tries seldom fail six times in a row.
+test "the same goes for the key of a sixth try, when a retry or a change brings a seventh" {
+  set_time_limit(5m)
+  endings = List.filled(5, Ending.error) + [each(Ending.error, :silence), :error, :measured]
+  check_keys(endings, prefers_retry: each(false, true))
+}
+
 // ## Reports
 
 test "what's given up is reported, and an engineer can have it tried again" {
