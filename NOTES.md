@@ -3,7 +3,7 @@
 ## Open questions about the spec
 - **May an item that wasn't requeued end up with different verdicts?** SPEC.md says no, but it can if a change comes while the item waits for an earlier change's measurement, and the new reading is outside the old one's uncertainty (rule 2). The alternative is to count every waiting item as requeued, which breaks SPEC.md's "exactly when".
 - **Can a mistake be taken back?** No. After a target of 23 is entered for -23, and corrected, every item that was compliant stays pending until it's measured, which may take weeks. Nor can an imported reading be corrected. The alternative is a way to withdraw the last spec.
-- **Does the meter repeat a failure when it sees the same `Idempotency-Key`?** It's taken not to, so all six tries share a key. If it does, one passing fault gives the item up, and each failure would need a new key.
+- **Does a retry keep the key of a sixth try that got no answer?** It does, as after any other try that got none, and so does a change that requeues the item. If the meter hangs on one key for good, that program can't be measured. The alternative is a new key at each retry, which may measure a program twice.
 - **Should an outage of the meter use up tries?** It does, so one of about six hours can give up the whole queue, until an engineer retries it. The alternative is to pause the queue.
 - **Should a search that may mislead be refused?** Only a misspelled verdict or field is. An unknown spec matches nothing, and a parameter such as `?verdict=failed` is ignored. A name that two specs share matches both, so an item can show as compliant under the older one. If the spec changes between pages, later pages show the new one, and may repeat or miss an item.
 - **Should an old verdict keep the reading that earned it?** It doesn't, so it may be shown beside a later reading that contradicts it. The alternative is to keep every reading.
@@ -20,6 +20,7 @@
 5. A queued item is never forgotten: it's measured, with growing delays after failures, or it's given up and reported.
 6. Only an engineer changes the spec or the archive, and only staff can read them.
 7. An account has at most one token that works.
+8. A key that the meter is recorded as having answered is never sent again, and no two programs share a key.
 
 ## Other rules
 - Items can't be added until there's a spec. They and specs are never edited or deleted, except that a measurement replaces an item's reading.
@@ -27,6 +28,7 @@
 - A verdict of compliant or noncompliant is never rewritten. A search always shows the item's latest reading, so an old spec's verdict may come from an earlier one.
 - A change that requeues an item that's already in the queue doesn't add a measurement, or reset its tries. One that requeues an item that was given up gives it six more, and it's pending again under every spec that had given it up.
 - Any failure counts toward the six. A try that this server's own crash cuts short doesn't, and is made again within about five minutes.
+- A bad status is an answer even if its body breaks off, and so is a reply that's too large. A 2xx that breaks off is no answer, so it keeps its key.
 - A token is checked when a request arrives, so a write that's waiting for a change is saved even if its token is replaced meanwhile.
 - A search that compares `verdict` for equality with a word that isn't a verdict is refused.
 - A level is within ±999.99, and a tolerance or an uncertainty is from 0 to 999.99. A reference or a spec's name has up to 200 characters, and a title 500. Dates of measurement are in UTC.

@@ -51,11 +51,11 @@ An item that a change doesn't requeue keeps its verdict. If it's still waiting f
 
 **Searches.** A result is an item with its verdict under one spec. That's the spec in force, unless the filter names `spec_id` or `spec_name` anywhere. Several specs may have one name, and the spec in force may change between pages, so for a report, name a `spec_id`. A filter has `=`, `!=`, `<`, `<=`, `>`, `>=`, `in (…)`, `contains`, `and`, `or` and `not`, and a sort looks like `-aired_on,title`. The fields are `verdict`, `spec_id`, `spec_name`, `was_requeued`, `aired_on`, `measured_on`, `id`, `reference`, `title` and the four of a reading.
 
-**The meter** is sent `POST /measurements` with `{"reference": "news-0412"}`. It has to answer with a 2xx and a reading, in the form above. Anything else is a failure. After a crash, a call may be repeated, so each try of one measurement has the same `Idempotency-Key`.
+**The meter** is sent `POST /measurements` with `{"reference": "news-0412"}`. It has to answer with a 2xx and a reading, in the form above. Anything else is a failure. Each call has an `Idempotency-Key`, and the meter may repeat its answer to one that it has seen. So after a bad status or an invalid reading, the next try has a new key. After a try that got no answer, or that a crash cut short, the next keeps the key, since the meter may have finished that work.
 
 **Size.** With a million items on four cores, a change of spec took 28 to 35 seconds, of which the database's checks were about 7. After an outage that gave up 570,000 of them, a change that requeued those took 80 seconds, and a retry of them all up to 103. A search of the spec in force took up to about a second, and one of seven specs up to 5. During a change, searches go on, and other writes wait for up to 30 minutes, which is as long as a change may take. If it takes over five, a program whose answer was waiting to be saved may be asked for again.
 
-**Upgrading from the first release.** The migrations check every stored verdict. While the old build is still serving, it gets a 500 for a change of spec that requeues an item that was given up, so enter specs once it has stopped. If `POST /accounts/1/token` was ever used, the upgrade ends that token.
+**Upgrading.** Stop the old build first. The migrations check every stored verdict, and give a new key to each item whose last try got a bad answer. An older build can then neither save a bad answer nor queue an item that was given up. If `POST /accounts/1/token` was ever used, the upgrade ends that token.
 
 ## What's proved
 These hold of the functions that decide, in src/loudness.stet and src/recheck.stet, for every reading and every pair of specs:
@@ -64,6 +64,7 @@ These hold of the functions that decide, in src/loudness.stet and src/recheck.st
 - An item that is requeued is pending or failed, and is to be queued unless it's in the queue already.
 - While an item is pending, failed or given up, no spec judges it compliant. A verdict that an earlier spec had already settled stands, and may be compliant.
 - Each failure sets a next try, after a longer delay than the last, until the sixth gives the item up, with the reason.
+- A bad status or an invalid reading moves the item on to its next key, and a try with no answer doesn't. Telling those apart, and making the key from its number, are only tested.
 
 These hold of the code around them:
 - When a try's outcome is saved, the item is written as measured only if the try gave a reading, and with that reading. Otherwise it's written as failed or given up.
@@ -80,7 +81,7 @@ Postgres refuses a commit that breaks one of these, whichever route or job made 
 - Only an item that's in the queue gets a new reading, or becomes measured.
 - An item has one verdict under a spec, so a change can't record it as requeued twice.
 - The first admin has no stored token, so changing `ADMIN_TOKEN` ends its only one.
-- A queued item has a time for its next try. The count behind the meter's `Idempotency-Key` goes up by one when an item enters the queue, and at no other time.
+- A queued item has a time for its next try. The count behind the meter's `Idempotency-Key` goes up by one when a measured item is queued, or a failure is recorded that the meter answered, and at no other time.
 
 ## What's only tested
 - That a change puts each item's stored reading and the right two specs through the proved rule, and so requeues exactly the right items.

@@ -1,5 +1,6 @@
 // The tables. `stet test` checks every statement in the program against them.
 import server/db
+import server/db_rules
 import server/idempotency_sql
 import server/jobs_sql
 import ./access
@@ -106,5 +107,8 @@ pub Migrations is db.Schema {
           add constraint first_admin_stores_no_token check (id <> 1 or token_hash is null)
         """,
     ).ignorable(),
+    db_rules.drop("queued_once"),
+    row_rules.end_answered_keys,
+    row_rules.key_follows_answers,
   ]
 }

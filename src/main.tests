@@ -64,11 +64,12 @@ fn with_server(meter_timeout: Duration = 1h, inserts: [Sql] = [], scene: fn()) {
   test_db.run(main, database.Migrations.steps, settings: settings, inserts: inserts, scene)
 }
 
-// The server starts on a database of the first release's, which has these rows.
-fn with_upgrade(stored: Sql, scene: fn()) {
-  first_release = database.Migrations.steps[..9]
+// The server starts on a database that has these rows, and has had this many migrations. The first
+// release had 9.
+fn with_upgrade(stored: Sql, migrated: Int = 9, scene: fn()) {
+  earlier = database.Migrations.steps[..migrated]
   settings: [Str] = ["METER_URL={peer_address("meter")}", "METER_TOKEN=meter-token"]
-  test_db.run(main, first_release, settings: settings, inserts: [stored], scene)
+  test_db.run(main, earlier, settings: settings, inserts: [stored], scene)
 }
 
 // The archive starts with a spec, and three items that were given up.
@@ -517,8 +518,7 @@ test "an item that was given up stays so under a lenient spec, until a change re
     Peers.answer("poem", reading("-24.5"))
     expect enter_spec("-16").int_at("requeued") == 1
     expect come_to_be("compliant compliant noncompliant", "spec_id >= 2")
-    expect Peers.orders[5].header("idempotency-key") == Peers.orders[0].header("idempotency-key")
-    expect Peers.orders[6].header("idempotency-key") != Peers.orders[0].header("idempotency-key")
+    expect key_numbers() == [1, 2, 3, 4, 5, 6, 7]
   })
 }
 
@@ -728,6 +728,7 @@ test "whatever fails, a change happens whole, and its measurement isn't lost" {
     _ = enter_spec("-23")
     _ = add_items([item("poem", "-24.5"), item("news", "-23.5")])
     client = admin().with_header("idempotency-key", "k")
+    since = checkpoint()
     simulate(() => {
       _ = enter_spec("-24", client: client)
       wait(1s)
@@ -741,7 +742,10 @@ test "whatever fails, a change happens whole, and its measurement isn't lost" {
     })
 
     expect test_db.rows("select id from spec").size == 2
-    expect Set.of(Peers.orders.map(order => order.header("idempotency-key"))).size == 1
+
+    // It had one key, and one more for each bad answer that the database saw counted.
+    sent = Set.of(since.outgoing_calls("POST").map(call => call.header("idempotency-key")))
+    expect test_db.rows("select id from item where id = 1 and times_queued = {sent.size}").size == 1
   })
 }
 
@@ -811,6 +815,35 @@ test "six bad answers are to six keys, and a retry has a seventh" {
     expect admin().post("/given-up/1/retry", "").int_at("retried") == 1
     wait(2s)
     expect key_numbers() == [1, 2, 3, 4, 5, 6, 7]
+  })
+}
+
+test "an upgrade ends the keys that an older build recorded as answered, and no others" {
+  stored: Sql = """
+    insert into spec (name, target, tolerance, peak_ceiling) values ('House', -24, 1, -1);
+    with added as (
+      insert into item (reference, title, measured_on, loudness, loudness_uncertainty, true_peak,
+        peak_uncertainty, status, due_at, times_queued, last_error)
+      select n, 'A program', '2021-06-01', -24, 0.1, -6, 0.2, status,
+        case when status <> 'given_up' then now() + interval '1 day' end, 1, error
+      from (values
+        (1, 'retrying', 'the meter answered 500'),
+        (2, 'given_up', 'the meter''s answer isn''t a valid reading'),
+        (3, 'retrying', 'no answer from the meter: responded with 500, but the body stalled'),
+        (4, 'retrying',
+          'no answer from the meter: responded with 200, but its body is over the call''s max_body'),
+        (5, 'retrying', 'no answer from the meter: responded with 200, but the body stalled'),
+        (6, 'given_up', 'no answer from the meter: timed out'),
+        (7, 'queued', null)) tries (n, status, error)
+      returning id, status)
+    insert into ruling
+    select id, 1, replace(replace(status, 'queued', 'pending'), 'retrying', 'failed'), true
+    from added
+    """
+
+  with_upgrade(stored, migrated: 23, () => {
+    expect test_db.rows("select id from item where times_queued = 2 and id <= 4").size == 4
+    expect test_db.rows("select id from item where times_queued = 1 and id > 4").size == 3
   })
 }
 
@@ -976,7 +1009,9 @@ test "two retries and a change that arrive together queue each item once" {
     retried = replies[1].int_at("retried") + if replies[0].status() == 200 { 1 } else { 0 }
     expect retried is 0 | 1 | 3
     expect verdicts("spec_id >= 1") == "pending pending pending pending pending pending"
-    expect test_db.rows("select id from item where times_queued = 1").size == 3
+
+    // They keep their keys, and queuing one a second time would have moved its key.
+    expect test_db.rows("select id from item where times_queued = 0").size == 3
     wait(2s)
     expect [tries_of("p1"), tries_of("p2"), tries_of("p3")] == [1, 1, 1]
   })

@@ -8,12 +8,13 @@ import ./access
 import ./meter { Answer, Meter }
 import ./recheck { Item, Progress, Spec }
 
-// Gives each of these items a fresh set of tries, beginning now.
+// Gives each of these items a fresh set of tries, beginning now. `times_queued` is the number of
+// its key at the meter. For an item that was given up, its last failure has already chosen that.
 pub fn queue(edit tx: Tx, ids: [Int]) {
   tx.execute("""
     update {access.items()}
-    set status = 'queued', due_at = now(), times_queued = times_queued + 1, failures = 0,
-      last_error = null
+    set status = 'queued', due_at = now(), failures = 0, last_error = null,
+      times_queued = times_queued + case when status = 'given_up' then 0 else 1 end
     where id = any({ids})
     """)
 
@@ -61,7 +62,7 @@ fn save(edit tx: Tx, found: Progress?, answer: Answer) {
   before = found else panic("items are never deleted")
   after = match answer {
     :measured(reading) => before.after_reading(reading, Clock.now())
-    :failed(why) => before.after_failure(why, Clock.now())
+    :failed(failure) => before.after_failure(failure, Clock.now())
   }
 
   tx.save(access.items(), before, after)

@@ -3,6 +3,7 @@ import json { Json }
 import settings
 import web
 import ./loudness { Reading }
+import ./recheck { Failure }
 
 // `slots` is how many measurements this copy of the server asks for at once.
 pub data Meter { api: web.Client, timeout: Duration, slots: Int }
@@ -17,24 +18,36 @@ pub fn from_settings() -> Meter {
   Meter { api, timeout, slots: settings.int("METER_SLOTS", min: 1, max: 512) else 4 }
 }
 
-pub type Answer = measured(Reading) | failed(why: Text)
+pub type Answer = measured(Reading) | failed(Failure)
 
 data Order is Json { reference: Text }
 
 pub fn Meter.measure(self, reference: Str, key: Str) -> Answer {
-  sent = @api.send("/measurements", web.Request {
+  answer_in(@api.send("/measurements", web.Request {
     method: "POST",
     headers: [("idempotency-key", key)],
     body: :json(json.encode(Order { reference })),
     timeout: @timeout,
     max_body: 1 << 20,
-  })
+  }))
+}
 
-  :response(response) = sent else return :failed("no answer from the meter: {sent.describe()}")
-  if not (200 <= response.status <= 299) { return :failed("the meter answered {response.status}") }
-  reading = json.decode<Reading>(response.body) catch _ {
-    return :failed("the meter's answer isn't a valid reading")
+fn answer_in(sent: web.SendResult) -> Answer {
+  if sent.status() is some(status) and not (200 <= status <= 299) {
+    return :failed(:bad_status(status))
   }
 
-  :measured(reading)
+  match sent {
+    :response(response) => {
+      reading = json.decode<Reading>(response.body) catch _ { return :failed(:bad_reading) }
+      :measured(reading)
+    }
+    :too_large(_, _) => :failed(:bad_reading)
+    // That includes a 2xx that broke off, since its reading may be had by asking again.
+    else => :failed(:no_answer(sent.describe()))
+  }
 }
+
+expect answer_in(:truncated(500, :stalled)) is :failed(:bad_status(500))
+expect answer_in(:truncated(200, :stalled)) is :failed(:no_answer(_))
+expect answer_in(:lost(:no_response)) is :failed(:no_answer(_))

@@ -82,15 +82,32 @@ claim every failures: Int {
   }
 }
 
-// An item, with how its measurement is going. `due_at` is the time of its next try.
-pub data Progress is Row {
+// Why a try failed.
+pub type Failure = bad_status(Int) | bad_reading | no_answer(cause: Text)
+
+// The rule `key_follows_answers`, in src/row_rules.stet, goes by the words "no answer".
+fn Failure.reason(self) -> Text {
+  match self {
+    :bad_status(status) => "the meter answered {status}"
+    :bad_reading => "the meter's answer isn't a valid reading"
+    :no_answer(cause) => "no answer from the meter: {cause}"
+  }
+}
+
+// An item, with how its measurement is going. `due_at` is the time of its next try, and the meter's
+// idempotency key is made from its id and `key_number`.
+pub data Progress {
   item: Item,
   reference: Text,
   measured_on: Date,
   failures: Size,
   last_error: Text?,
   due_at: Moment?,
+  key_number: Int,
 }
+
+// The column keeps the name that earlier builds know it by.
+pub Progress is Row { key_number as "times_queued" }
 
 pub fn Progress.after_reading(self, reading: Reading, now: Moment) -> Progress {
   claim result.item == Item { id: @item.id, reading, status: :measured } and result.due_at is none
@@ -105,7 +122,7 @@ pub fn Progress.after_reading(self, reading: Reading, now: Moment) -> Progress {
   }
 }
 
-pub fn Progress.after_failure(self, why: Str, now: Moment) -> Progress {
+pub fn Progress.after_failure(self, failure: Failure, now: Moment) -> Progress {
   claim result.failures == @failures + 1 and result.item.reading == @item.reading
   claim result.item.id == @item.id and result.measured_on == @measured_on
   claim if result.failures < 6 {
@@ -118,7 +135,10 @@ pub fn Progress.after_failure(self, why: Str, now: Moment) -> Progress {
 
   // It's never forgotten: it has a next try, or else it's given up, with the reason.
   claim result.due_at is not none or result.item.status == :given_up
-  claim result.last_error is some(error) and error == why
+  claim result.last_error is some(error) and error == failure.reason()
+
+  // The meter may repeat its answer to a key, and may have finished work that it didn't answer.
+  claim result.key_number == @key_number + if failure is :no_answer(_) { 0 } else { 1 }
 
   // No spec, however lenient, calls it compliant.
   claim every limits: Limits { result.item.verdict(limits) is :failed | :given_up }
@@ -126,7 +146,8 @@ pub fn Progress.after_failure(self, why: Str, now: Moment) -> Progress {
   failures = @failures + 1
   due_at = delay_after(failures).map(delay => now + delay)
   item = Item { ..@item, status: if due_at is none { :given_up } else { :retrying } }
-  Progress { ..self, item, failures, last_error: copy why, due_at }
+  key_number = if failure is :no_answer(_) { @key_number } else { @key_number + 1 }
+  Progress { ..self, item, failures, last_error: failure.reason(), due_at, key_number }
 }
 
 // A change can leave alone an item whose measurement is open. The two specs then agree until a

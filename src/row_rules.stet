@@ -37,8 +37,7 @@ pub const measured_from_queue = db_rules.on_update(
     """,
 )
 
-// The count is in the meter's idempotency key. If it moved early, the program would be measured
-// twice, and if it didn't move, the meter could repeat its last answer.
+// `key_follows_answers` has replaced this.
 pub const queued_once = db_rules.on_update(
   "queued_once",
   "item",
@@ -185,5 +184,30 @@ pub const check_carry_over = db.step(
 
     create constraint trigger verdict_is_carried_over after insert on spec initially deferred
       for each row execute function check_carry_over()
+    """,
+)
+
+// ## The meter's keys
+
+// An item used to keep its key after a bad answer. One that was too large, or a bad status that
+// broke off, was recorded as "no answer from the meter: responded with …".
+pub const end_answered_keys = db.step(
+  "end_answered_keys",
+  """
+    update item set times_queued = times_queued + 1
+    where last_error ~ '^the meter|responded with ([^2]|.* over the call)'
+    """,
+)
+
+// `times_queued` is in the meter's idempotency key. If it moved early, the program would be
+// measured twice, and if it didn't move, the meter could repeat its last answer.
+pub const key_follows_answers = db_rules.on_update(
+  "key_follows_answers",
+  "item",
+  """
+    new.times_queued = old.times_queued + case
+      when old.status = 'measured' and new.status <> 'measured' then 1
+      when new.failures > old.failures and new.last_error not like 'no answer%' then 1
+      else 0 end
     """,
 )
