@@ -373,6 +373,50 @@ test "a search that can't be meant is refused, and not answered with nothing" {
   })
 }
 
+// ## Reports that take several pages
+
+// A tolerance of 0.5 would requeue only c.
+fn add_abc() {
+  _ = enter_spec("-23", name: "R 128")
+  _ = add_items([item("a", "-23", "-3"), item("b", "-23", "-3"), item("c", "-22.2", "-3")])
+}
+
+// Each result on a page, as its reference, its spec and its verdict.
+fn rulings_on(page: Reply) -> List<Text> {
+  List.filled_by(page.int_at("items.size"), at => {
+    ["reference", "spec_id", "verdict"].map(field => page.text_at("items.{at}.{field}")).join(" ")
+  })
+}
+
+fn next_of(page: Reply) -> Text? { json.parse(page.body).at("next").opt_text() }
+
+test "a report stays under the spec of its first page, and a new search has the new one" {
+  with_server(() => {
+    add_abc()
+    filter = `verdict = "compliant"`
+    first = find(filter, "&limit=2")
+    expect rulings_on(first) == ["a 1 compliant", "b 1 compliant"]
+    _ = enter_spec("-23", "0.5")
+    restart_after(0s)  // Any copy of the server may be asked for the next page.
+    second = find(filter, "&limit=2&after={first.text_at("next")}")
+    expect rulings_on(second) == ["c 1 compliant"] and next_of(second) is none
+    expect rulings_on(find(filter, "&limit=2")) == ["a 2 compliant", "b 2 compliant"]
+  })
+}
+
+test "a program that a new spec has measured again keeps its place in a report" {
+  with_server(() => {
+    add_abc()
+    first = find("", "&sort=-loudness&limit=2")
+    expect listed(first, "reference") == "c b"
+    Peers.answer("c", reading("-23.9"))
+    _ = enter_spec("-23", "0.5")
+    expect come_to_be("compliant compliant noncompliant")
+    second = find("", "&sort=-loudness&after={first.text_at("next")}")
+    expect listed(second, "reference") == "a"
+  })
+}
+
 // ## Changes of spec
 
 test "a change requeues what could flip, and the rest keep their verdicts" {
