@@ -417,6 +417,65 @@ test "a program that a new spec has measured again keeps its place in a report" 
   })
 }
 
+const fields: List<Text> = [
+  "id", "reference", "title", "aired_on", "measured_on", "loudness", "loudness_uncertainty",
+  "true_peak", "peak_uncertainty", "spec_id", "spec_name", "verdict", "was_requeued",
+]
+
+type Field = Int where 0 <= it < fields.size
+
+// A new spec, and what the meter then says of every program. With no `sound`, it fails.
+data Interruption { target: Target, sound: Sound? }
+
+type Target = Int where -30 <= it <= -22
+
+fn interrupt(interruption: Interruption) {
+  for name in ["p1", "p2", "p3", "loud", "soft", "faint"] {
+    if interruption.sound is some(sound) {
+      measured = reading(in_units(sound.loudness), in_units(sound.peak))
+      Peers.answer(name, measured.replace(":0.1,", ":0.05,").replace(":0.2}", ":0.3}"))
+    } else {
+      Peers.answer(name, "", status: 500)
+    }
+  }
+
+  _ = enter_spec("{interruption.target}")
+  wait(2s)
+}
+
+// Reads a report a program at a time, and compares it with one that was read all at once.
+fn check_report(sort: Str, between_pages: [Interruption?; 5]) {
+  with_given_up(() => {
+    _ = add_items([item("loud", "-22.5"), item("soft", "-24.5"), item("faint", "-25.5", "-7")])
+    whole = find("", "&sort={sort}")
+    var page = find("", "&sort={sort}&limit=1"), ids = listed(page, "id")
+    for between in between_pages {
+      if between is some(interruption) { interrupt(interruption) }
+      page = find("", "&sort={sort}&limit=1&after={page.text_at("next")}")
+      expect listed(page, "spec_id") == "1"
+      ids += " {listed(page, "id")}"
+    }
+
+    expect ids == listed(whole, "id") and next_of(page) is none
+  })
+}
+
+test "whatever specs are entered, a report has each program once, under one spec" (
+  field: Field,
+  is_descending: Bool,
+  between_pages: [Interruption?; 5],
+) {
+  set_time_limit(5m)
+  check_report(if is_descending { "-{fields[field]}" } else { copy fields[field] }, between_pages)
+}
+
+test "that holds for a sort by any field, when every program that's measured again changes" {
+  set_time_limit(5m)
+  first = Interruption { target: -30, sound: :near_edge }
+  second = Interruption { target: -23, sound: :faint }
+  check_report("{each("", "-")}{each(fields)}", [none, first, none, second, none])
+}
+
 // ## Changes of spec
 
 test "a change requeues what could flip, and the rest keep their verdicts" {
