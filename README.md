@@ -49,13 +49,13 @@ Levels are in LUFS and dBTP, and are stored exactly, in hundredths. One with a f
 
 An item that a change doesn't requeue keeps its verdict. If it's still waiting for an earlier change's measurement, both specs wait, and each judges the new reading. So they can end up differing, but only if that reading is outside the old one's uncertainty.
 
-**Searches.** A result is an item with its verdict under one spec. That's the spec in force, unless the filter names `spec_id` or `spec_name` anywhere. Several specs may have one name, and the spec in force may change between pages, so for a report, name a `spec_id`. A filter has `=`, `!=`, `<`, `<=`, `>`, `>=`, `in (…)`, `contains`, `and`, `or` and `not`, and a sort looks like `-aired_on,title`. The fields are `verdict`, `spec_id`, `spec_name`, `was_requeued`, `aired_on`, `measured_on`, `id`, `reference`, `title` and the four of a reading.
+**Searches.** A result is an item with its verdict under one spec. That's the spec that was in force for the search's first page, unless the filter names `spec_id` or `spec_name` anywhere. Several specs may have one name. A filter has `=`, `!=`, `<`, `<=`, `>`, `>=`, `in (…)`, `contains`, `and`, `or` and `not`, and a sort looks like `-aired_on,title`. The fields are `verdict`, `spec_id`, `spec_name`, `was_requeued`, `aired_on`, `measured_on`, `id`, `reference`, `title` and the four of a reading.
 
 **The meter** is sent `POST /measurements` with `{"reference": "news-0412"}`. It has to answer with a 2xx and a reading, in the form above. Anything else is a failure. Each call has an `Idempotency-Key`, and the meter may repeat its answer to one that it has seen. So after a bad status or an invalid reading, the next try has a new key. After a try that got no answer, or that a crash cut short, the next keeps the key, since the meter may have finished that work.
 
 **Size.** With a million items on four cores, a change of spec took 28 to 35 seconds, of which the database's checks were about 7. After an outage that gave up 570,000 of them, a change that requeued those took 80 seconds, and a retry of them all up to 103. A search of the spec in force took up to about a second, and one of seven specs up to 5. During a change, searches go on, and other writes wait for up to 30 minutes, which is as long as a change may take. If it takes over five, a program whose answer was waiting to be saved may be asked for again.
 
-**Upgrading.** Stop the old build first. The migrations check every stored verdict, and give a new key to each item whose last try got a bad answer. An older build can then neither save a bad answer nor queue an item that was given up. If `POST /accounts/1/token` was ever used, the upgrade ends that token.
+**Upgrading.** Stop the old build first. The migrations check every stored verdict, and give a new key to each item whose last try got a bad answer. An older build can then neither save a bad answer nor queue an item that was given up. A search that it began has to be begun again. If `POST /accounts/1/token` was ever used, the upgrade ends that token.
 
 ## What's proved
 These hold of the functions that decide, in src/loudness.stet and src/recheck.stet, for every reading and every pair of specs:

@@ -29,6 +29,7 @@ pub fn compare_archive(edit tx: Tx, before: Limits, after: Spec) -> Int {
     carried = items.map(item => item.carry_over(before, after))
     _ = tx.insert_all(access.rulings(), carried.map(each => each.ruling))
     to_queue = carried.filter(each => each.needs_queuing).map(each => each.ruling.item_id)
+    take_snapshots(edit tx, after, to_queue)
     measuring.queue(edit tx, to_queue)
     requeued += carried.count(each => each.ruling.was_requeued)
   }
@@ -36,4 +37,15 @@ pub fn compare_archive(edit tx: Tx, before: Limits, after: Spec) -> Int {
   // Otherwise Postgres takes the new spec to have no rulings, and each search sorts all of them.
   tx.execute("analyze ruling")
   requeued
+}
+
+// A search that's under way goes on sorting these items by what they have now.
+fn take_snapshots(edit tx: Tx, spec: Spec, ids: [Int]) {
+  tx.execute("""
+    insert into {access.snapshots()} (spec_id, item_id, status, measured_on, loudness,
+      loudness_uncertainty, true_peak, peak_uncertainty)
+    select {spec.id}, id, status, measured_on, loudness, loudness_uncertainty, true_peak,
+      peak_uncertainty
+    from {access.items()} where id = any({ids})
+    """)
 }

@@ -110,5 +110,20 @@ pub Migrations is db.Schema {
     db_rules.drop("queued_once"),
     row_rules.end_answered_keys,
     row_rules.key_follows_answers,
+    db.step(
+      "create_snapshot",
+      """
+        create table snapshot (
+          spec_id bigint not null,
+          item_id bigint not null,
+          status text not null,
+          measured_on date not null,
+          loudness numeric(5, 2) not null,
+          loudness_uncertainty numeric(5, 2) not null,
+          true_peak numeric(5, 2) not null,
+          peak_uncertainty numeric(5, 2) not null,
+          primary key (spec_id, item_id))
+        """,
+    ),
   ]
 }

@@ -12,6 +12,7 @@ import server/scenarios {
 }
 import server/test_db
 import server/two_worlds
+import ./recheck
 import ./model { Archive, Band, Sound, in_units }
 
 with scenarios
@@ -364,6 +365,7 @@ test "a search that can't be meant is refused, and not answered with nothing" {
       `id > 0 and not "Compliant" = verdict`,
       `verdict in ("failed", "given up")`,
       "colour = 1",
+      "steady_loudness < 0",
       "^id = 1",
       "aired_on > 3",
       "verdict =",
@@ -414,6 +416,48 @@ test "a program that a new spec has measured again keeps its place in a report" 
     expect come_to_be("compliant compliant noncompliant")
     second = find("", "&sort=-loudness&after={first.text_at("next")}")
     expect listed(second, "reference") == "a"
+  })
+}
+
+// Enters a spec that requeues all that `with_given_up` has, and holds up searches until it's saved.
+fn enter_spec_slowly() {
+  with db.Pool = db.new_pool(), Db = test_db.of_scene() {
+    db.transaction_no_retry(tx => {
+      tx.execute("lock table ruling in access exclusive mode")
+      before = tx.one<recheck.Spec>(specs.in_force()) else panic("there's a spec")
+      wait(2s)
+      after = tx.execute_one<recheck.Spec>("""
+        insert into {access.specs()} (name, target, tolerance, peak_ceiling)
+        values ('Quiet', -30, 1, -1) returning *
+        """)
+        else panic("it was inserted")
+
+      expect changeover.compare_archive(edit tx, before.limits, after) == 3
+    })
+  }
+}
+
+test "a page that's read as a spec is entered repeats nothing either" {
+  with_given_up(() => {
+    first = find("", "&sort=verdict&limit=2")
+    expect listed(first, "reference") == "p1 p2"
+    _ = tasks.all(
+      () => enter_spec_slowly(),
+      () => {
+        wait(1s)
+        second = find("", "&sort=verdict&after={first.text_at("next")}")
+        expect rulings_on(second) == ["p3 1 pending"]
+      },
+    )
+  })
+}
+
+test "a place in a report that no page gave is refused" {
+  with_server(() => {
+    add_abc()
+    rest = find("", "&limit=1").text_at("next").trim_prefix("1.")
+    after = each<Text>(rest, "2.{rest}", "x.{rest}", "1", "1.", "1.x")
+    expect find("", "&after={after}").status() == 400
   })
 }
 

@@ -1,6 +1,6 @@
 // Staff search the archive. Each result is an item with its verdict under one spec.
 import error
-import filters { Filter }
+import filters { Filter, Sort }
 import json { Json }
 import sql { Row }
 import time { Date }
@@ -10,7 +10,7 @@ import server/http
 import server/owned
 import server/verbs { Verbs }
 import ./access { Staff }
-import ./loudness { Reading }
+import ./loudness { Level, Margin, Reading }
 import ./recheck { Spec, Verdict }
 import ./specs
 
@@ -35,21 +35,36 @@ data Found is Json, Row {
 fn search(_: Staff, wanted: Search, paging: owned.Wanted<200>) -> Page<Found> {
   var filter = filters.everything()
   if not wanted.filter.is_blank() { filter = filters.parse(wanted.filter) }
-  sort = filters.parse_sort(wanted.sort)
+  var sort = filters.parse_sort(wanted.sort)
   paths = filter.paths() else fail error.bad_request("The filter has a name that leads nowhere.")
-
-  // Otherwise an old spec's verdict could be taken for today's.
-  if not paths.any(path => path is ["spec_id"] | ["spec_name"])
-      and db.one<Spec>(specs.in_force()) is some(current) {
-    filter = :all_of([filter, filters.compare("spec_id", :equal, :int(current.id))])
+  if paths.any(is_steady) or sort.any(key => is_steady(key.path)) {
+    fail error.bad_request("No field's name begins with steady_.")
   }
 
-  query = db_query.build("items", filter, sort, _ => searchable())
   if has_unknown_verdict(filter) {
     fail error.bad_request("A verdict is compliant, noncompliant, pending, failed or given_up.")
   }
 
-  query.page<Found>(paging.page())
+  place = place_of(paging.page())
+
+  // Otherwise an old spec's verdict could be taken for today's.
+  if not paths.any(path => path is ["spec_id"] | ["spec_name"]) {
+    filter = :all_of([filter, filters.compare("spec_id", :equal, :int(place.spec_id))])
+    sort = sort.map(held_steady)
+  }
+
+  if place.is_current() {
+    page = read_page(filter, sort, place, is_current: true)
+    if place.is_current() { return page }  // Otherwise the spec changed as it was read.
+  }
+
+  read_page(filter, sort, place, is_current: false)
+}
+
+fn read_page(filter: Filter, sort: [Sort], place: Place, is_current: Bool) -> Page<Found> {
+  query = db_query.build("items", filter, sort, _ => searchable(place.spec_id, is_current))
+  page = query.page<Found>(place.page)
+  Page { items: page.items, next: page.next.map(rest => "{place.spec_id}.{rest}") }
 }
 
 // A misspelled verdict would match nothing, which reads as "no program is at fault".
@@ -67,12 +82,71 @@ fn is_unknown_verdict(field: filters.Name, value: filters.Value) -> Bool {
   field.text == "verdict" and value is :text(name) and Verdict.from_name(name) is none
 }
 
-fn searchable() -> db_query.Table {
-  rows: sql.Rows<Found> = """
-    select item.*, ruling.spec_id, spec.name as spec_name, ruling.verdict, ruling.was_requeued
+// ## Pages
+
+// A search's `next` is "SPEC.REST". SPEC was in force for its first page, and REST is db_query's.
+data Place { spec_id: Int, page: db.PageRequest }
+
+fn place_of(wanted: db.PageRequest) -> Place {
+  after = wanted.after else return Place { spec_id: id_in_force(), page: wanted }
+  if after.cut('.') is (first, some(rest))
+      and first.to_int() is some(spec_id)
+      and db.find<Spec>(access.specs(), spec_id) is not none {
+    return Place { spec_id, page: db.PageRequest { after: copy rest, limit: wanted.limit } }
+  }
+
+  fail error.bad_request("after has to be the value of next from an earlier page")
+}
+
+fn Place.is_current(self) -> Bool { @spec_id == id_in_force() }
+
+// No spec has the id 0, and until there's a spec the archive is empty.
+fn id_in_force() -> Int { db.one<Spec>(specs.in_force())?.id else 0 }
+
+// A later spec can have a program measured again, which would move it among a search's pages. So
+// it's sorted by what it had before that spec queued it. Clients can't name these fields.
+data Steady is Row {
+  steady_measured_on: Date,
+  steady_loudness: Level,
+  steady_loudness_uncertainty: Margin,
+  steady_true_peak: Level,
+  steady_peak_uncertainty: Margin,
+  steady_verdict: Verdict,
+}
+
+fn is_steady(path: [Text]) -> Bool { path.any(name => name.starts_with("steady_")) }
+
+const moving_fields: List<Text> = [
+  "measured_on", "loudness", "loudness_uncertainty", "true_peak", "peak_uncertainty", "verdict",
+]
+
+fn held_steady(key: Sort) -> Sort {
+  Sort {
+    ..key,
+    path: key.path.map(name => if moving_fields.has(name) { "steady_{name}" } else { copy name }),
+  }
+}
+
+// ## The rows
+
+data Searchable is Row { found: Found, steady: Steady }
+
+// The steady columns are only right for the rulings under `spec_id`.
+fn searchable(spec_id: Int, is_current: Bool) -> db_query.Table {
+  rows: sql.Rows<Searchable> = """
+    select item.*, ruling.spec_id, spec.name as spec_name, ruling.verdict, ruling.was_requeued,
+      coalesce(was.measured_on, item.measured_on) as steady_measured_on,
+      coalesce(was.loudness, item.loudness) as steady_loudness,
+      coalesce(was.loudness_uncertainty, item.loudness_uncertainty) as steady_loudness_uncertainty,
+      coalesce(was.true_peak, item.true_peak) as steady_true_peak,
+      coalesce(was.peak_uncertainty, item.peak_uncertainty) as steady_peak_uncertainty,
+      case when was.status = 'given_up' then 'given_up' else ruling.verdict end as steady_verdict
     from {access.rulings()}
     join {access.items()} on item.id = ruling.item_id
     join {access.specs()} on spec.id = ruling.spec_id
+    left join (
+      select distinct on (item_id) * from {access.snapshots()}
+      where spec_id > {spec_id} order by item_id, spec_id) was on was.item_id = item.id
     """
 
   db_query.table(
@@ -91,6 +165,13 @@ fn searchable() -> db_query.Table {
       column("spec_name", :text),
       column("verdict", :text),
       column("was_requeued", :bool),
+      column("steady_measured_on", :date),
+      column("steady_loudness", :decimal),
+      column("steady_loudness_uncertainty", :decimal),
+      column("steady_true_peak", :decimal),
+      column("steady_peak_uncertainty", :decimal),
+      // They're the same while the spec is in force, and `verdict` has an index.
+      column(if is_current { "verdict" } else { "steady_verdict" }, :text, named: "steady_verdict"),
     ],
     rule: filters.everything(),
     key: ["id", "spec_id"],
