@@ -520,6 +520,50 @@ test "that holds for a sort by any field, when every program that's measured aga
   check_report("{each("", "-")}{each(fields)}", [none, first, none, second, none])
 }
 
+// ## Searches that name a spec
+
+test "a search is refused if it names a spec that isn't there, or a name that's shared" {
+  with_server(() => {
+    usual_start()
+    (filter, told) = each(
+      (`spec_name = "R 128"`, `"R 128" is the name of specs 1, 2`),
+      (`spec_name = "R128"`, `No spec has the name "R128"`),
+      ("spec_id = 9", "No spec has the id 9"),
+      ("spec_id != 9", "No spec has the id 9"),
+      ("spec_id in (1, 9)", "No spec has the id 9"),
+      ("spec_id = 1.5", "No spec has the id 1.5"),
+      ("spec_id = null", "No spec has the id null"),
+    )
+
+    refused = find(filter)
+    expect refused.status() == 400 and refused.text_at("error").contains(told)
+  })
+}
+
+test "other comparisons may match any number of specs" {
+  with_server(() => {
+    usual_start()
+    expect find("spec_id in (1, 2)").int_at("items.size") == 6
+    expect find(`spec_name contains "R"`).int_at("items.size") == 6
+    expect find("spec_id >= 9").int_at("items.size") == 0
+    expect references("spec_id = 1.0") == "a b c" and references("spec_id = id") == "a b"
+  })
+}
+
+test "a name that's used again doesn't stop a report or change its spec" {
+  with_server(() => {
+    add_abc()
+    filter = `spec_name = "R 128"`
+    first = find(filter, "&limit=2")
+    expect rulings_on(first) == ["a 1 compliant", "b 1 compliant"]
+    _ = enter_spec("-23", "0.5", name: "R 128")
+    second = find(filter, "&limit=2&after={first.text_at("next")}")
+    expect rulings_on(second) == ["c 1 compliant"] and next_of(second) is none
+    again = find(filter, "&limit=2")
+    expect again.status() == 400 and again.text_at("error").contains("specs 1, 2")
+  })
+}
+
 // ## Changes of spec
 
 test "a change requeues what could flip, and the rest keep their verdicts" {
