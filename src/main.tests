@@ -564,6 +564,67 @@ test "a name that's used again doesn't stop a report or change its spec" {
   })
 }
 
+type SpecName = north | south | east
+type SpecNames = List<SpecName> where 1 <= it.size <= 3
+type SpecId = Int where 0 <= it <= 3
+type Mention = by_id(SpecId) | by_name(SpecName)
+type Wording = equal | reversed | unequal | one_of | none_of | nested
+
+fn Mention.picks(self, id: Int, name: SpecName) -> Bool {
+  self == :by_id(id) or self == :by_name(name)
+}
+
+// Returns the filter, and whether it asks for the spec that's mentioned or for the others.
+fn Mention.filter(self, wording: Wording) -> (Text, Bool) {
+  (field, value): (Str, Text) = match self {
+    :by_id(id) => ("spec_id", "{id}")
+    :by_name(name) => ("spec_name", "'{name.name}'")
+  }
+
+  match wording {
+    :equal => ("{field} = {value}", true)
+    :reversed => ("{value} = {field}", true)
+    :unequal => ("{field} != {value}", false)
+    :one_of => ("{field} in ({value}, {value})", true)
+    :none_of => ("{field} not in ({value})", false)
+    :nested => ("id > 0 and (id < 0 or not {field} != {value})", true)
+  }
+}
+
+test "a search that mentions a spec answers for that one on every page, or is refused" (
+  names: SpecNames,
+  mention: Mention,
+  wording: Wording,
+  later: SpecName,
+) {
+  set_time_limit(5m)
+  with_server(() => {
+    var picked = List<Int>()
+    for at, name in names {
+      _ = enter_spec("-23", name: name.name)
+      if at == 0 { _ = add_items([item("a", "-23"), item("b", "-23")]) }
+      if mention.picks(at + 1, name) { picked.push(at + 1) }
+    }
+
+    (filter, is_wanted) = mention.filter(wording)
+    first = find(filter, "&limit=1")
+    expect first.status() == if picked.size == 1 { 200 } else { 400 }
+    [meant] = picked else return
+
+    _ = enter_spec("-23", name: later.name)
+    var shown = rulings_on(first)
+    if next_of(first) is some(after) { shown.append(rulings_on(find(filter, "&after={after}"))) }
+
+    // A search for the other specs takes in a new one, unless that has the name that it ruled out.
+    var ids = List.filled_by(names.size, at => at + 1).filter(id => (id == meant) == is_wanted)
+    if not is_wanted and not ids.is_empty() and mention != :by_name(later) {
+      ids.push(names.size + 1)
+    }
+
+    expect shown == ["a", "b"].flat_map(reference => ids.map(id => "{reference} {id} compliant"))
+  })
+}
+
 // ## Changes of spec
 
 test "a change requeues what could flip, and the rest keep their verdicts" {
