@@ -5,7 +5,7 @@
 - **Can a mistake be taken back?** No. After a target of 23 is entered for -23, and corrected, every item that was compliant stays pending until it's measured, which may take weeks. Nor can an imported reading be corrected. The alternative is a way to withdraw the last spec.
 - **Does a retry keep the key of a sixth try that got no answer?** It does, as after any other try that got none, and so does a change that requeues the item. If the meter hangs on one key for good, that program can't be measured. The alternative is a new key at each retry, which may measure a program twice.
 - **Should an outage of the meter use up tries?** It does, so one of about six hours can give up the whole queue, until an engineer retries it. The alternative is to pause the queue.
-- **Should a search that may mislead be refused?** Only a misspelled verdict or field is. An unknown spec matches nothing, and a parameter such as `?verdict=failed` is ignored. A name that two specs share matches both, so an item can show as compliant under the older one.
+- **Should a search that may mislead be refused?** A parameter such as `?verdict=failed` is ignored.
 - **Should an old verdict keep the reading that earned it?** It doesn't, so it may be shown beside a later reading that contradicts it. The alternative is to keep every reading.
 - **Does a change of the ceiling alone requeue anything?** SPEC.md's rule speaks of "a loudness", but it also lists the ceiling among the changes, and wants the same verdict for every item that isn't requeued. So a reading is taken to be a loudness and a true peak, each widened by an uncertainty of its own, and an item is requeued if the verdicts differ anywhere in that range.
 - **What's the verdict when the uncertainty straddles a limit?** It goes by the measured values. The uncertainty only decides what's requeued.
@@ -32,5 +32,6 @@
 - Any failure counts toward the six. A try that this server's own crash cuts short doesn't, and is made again within about five minutes.
 - A bad status is an answer even if its body breaks off, and so is a reply that's too large. A 2xx that breaks off is no answer, so it keeps its key.
 - A token is checked when a request arrives, so a write that's waiting for a change is saved even if its token is replaced meanwhile.
-- A search that compares `verdict` for equality with a word that isn't a verdict is refused.
+- A search that compares `verdict` for equality with a word that isn't a verdict is refused. So is one that compares `spec_id` or `spec_name` with `null`, which picks out no spec.
+- The later pages of a search such as `spec_id >= 2` or `spec_name != "Old"` take in a spec that's entered meanwhile, unless it has a name that the filter compares by `=`, `!=` or `in`.
 - A level is within ±999.99, and a tolerance or an uncertainty is from 0 to 999.99. A reference or a spec's name has up to 200 characters, and a title 500. Dates of measurement are in UTC.

@@ -49,7 +49,9 @@ Levels are in LUFS and dBTP, and are stored exactly, in hundredths. One with a f
 
 An item that a change doesn't requeue keeps its verdict. If it's still waiting for an earlier change's measurement, both specs wait, and each judges the new reading. So they can end up differing, but only if that reading is outside the old one's uncertainty.
 
-**Searches.** A result is an item with its verdict under one spec. That's the spec that was in force for the search's first page, unless the filter names `spec_id` or `spec_name` anywhere. Several specs may have one name. A filter has `=`, `!=`, `<`, `<=`, `>`, `>=`, `in (…)`, `contains`, `and`, `or` and `not`, and a sort looks like `-aired_on,title`. The fields are `verdict`, `spec_id`, `spec_name`, `was_requeued`, `aired_on`, `measured_on`, `id`, `reference`, `title` and the four of a reading.
+**Searches.** A result is an item with its verdict under one spec. That's the spec that was in force for the search's first page, unless the filter names `spec_id` or `spec_name` anywhere. A value that's compared with one of those by `=`, `!=` or `in` has to pick out exactly one spec, or the search gets a 400 that gives the value. Several specs may have one name, and the 400 then gives their ids. That's judged at the first page, so a name that's used again later doesn't stop a report or change its spec.
+
+A filter has `=`, `!=`, `<`, `<=`, `>`, `>=`, `in (…)`, `contains`, `and`, `or` and `not`, and a sort looks like `-aired_on,title`. The fields are `verdict`, `spec_id`, `spec_name`, `was_requeued`, `aired_on`, `measured_on`, `id`, `reference`, `title` and the four of a reading.
 
 **The meter** is sent `POST /measurements` with `{"reference": "news-0412"}`. It has to answer with a 2xx and a reading, in the form above. Anything else is a failure. Each call has an `Idempotency-Key`, and the meter may repeat its answer to one that it has seen. So after a bad status or an invalid reading, the next try has a new key. After a try that got no answer, or that a crash cut short, the next keeps the key, since the meter may have finished that work.
 

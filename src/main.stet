@@ -15,6 +15,7 @@ import ./given_up
 import ./items
 import ./measuring
 import ./meter { Meter }
+import ./refusals
 import ./search
 import ./specs
 import ./changeover
@@ -78,7 +79,7 @@ fn main() {
       port,
       http_config,
       request => access.sign_in(request, admin_token),
-      http.json_errors,
+      refusals.respond,
       router => add_routes(edit router, the_meter),
     )
   }

@@ -334,7 +334,7 @@ test "staff search by verdict, spec, date and reading" {
     expect references(`verdict = "compliant"`) == "news film"
     expect references(`verdict = "compliant" and aired_on >= 2020-01-01`) == "film"
     expect references(`spec_name = "House" and measured_on = 2021-06-01`) == "news advert film"
-    expect references("spec_id = 2") == ""
+    expect find("spec_id = 2").status() == 400
     expect references(`loudness < -23.49 or title contains "ADV"`) == "advert film"
     expect add_account("sam", "staff").get("/items").int_at("items.size") == 3
     expect anonymous().get("/items").status() == 401

@@ -12,6 +12,7 @@ import server/verbs { Verbs }
 import ./access { Staff }
 import ./loudness { Level, Margin, Reading }
 import ./recheck { Spec, Verdict }
+import ./spec_mentions
 import ./specs
 
 // It opens no transaction, since writes that wait for a change of spec can use all of those up.
@@ -46,9 +47,11 @@ fn search(_: Staff, wanted: Search, paging: owned.Wanted<200>) -> Page<Found> {
   }
 
   place = place_of(paging.page())
-
-  // Otherwise an old spec's verdict could be taken for today's.
-  if not paths.any(path => path is ["spec_id"] | ["spec_name"]) {
+  if paths.any(path => path is ["spec_id"] | ["spec_name"]) {
+    if place.page.after is none { spec_mentions.require_clear(filter, place.spec_id) }
+    filter = spec_mentions.without_namesakes(filter, place.spec_id)
+  } else {
+    // Otherwise an old spec's verdict could be taken for today's.
     filter = :all_of([filter, filters.compare("spec_id", :equal, :int(place.spec_id))])
     sort = sort.map(held_steady)
   }
