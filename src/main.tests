@@ -1285,6 +1285,27 @@ test "staff see each spec, newest first, and how its recheck is going" {
   })
 }
 
+// ## Query parameters
+
+test "a parameter that a route doesn't take is refused by name, but not to a stranger" {
+  with_server(() => {
+    usual_start()
+    (method, path, name, value) = each(
+      ("GET", "/items", "verdict", "failed"),
+      ("GET", "/given-up", "filter", "x"),
+      ("POST", "/given-up/retry", "id", "1"),
+      ("POST", "/specs", "dry_run", "true"),
+    )
+
+    (target, body) = ("{path}?{name}={value}", if method == "POST" { valid_body(path) } else { "" })
+    refused = admin().call(method, target, body)
+    expect refused.status() == 400 and refused.text_at("error").contains(name)
+    expect listed(admin().get("/specs"), "id") == "2 1"
+    expect anonymous().call(method, target, body).status() == 401
+    expect anonymous().get("/healthz?probe=1").status() == 200
+  })
+}
+
 // ## Against a plain model
 
 type Slot = Int where 0 <= it <= 3  // The server asks for four measurements at once.
