@@ -1306,6 +1306,43 @@ test "a parameter that a route doesn't take is refused by name, but not to a str
   })
 }
 
+fn saved_rows() -> List<List<Text?>> {
+  test_db.rows("""
+    select account::text from account union all select spec::text from spec
+    union all select item::text from item union all select ruling::text from ruling order by 1
+    """)
+}
+
+// No parameter accepts this value. So whether a route reads `name` or refuses it, the reply is a
+// 400, and any other shows that it was ignored.
+fn check_not_ignored(name: Str, alongside: Str) {
+  with_given_up(() => {
+    _ = add_account("sam", "staff")
+    before = saved_rows()
+    for (method, route) in scenarios.served_routes().filter(served => served.1 != "/healthz") {
+      path = route.replace(":id", if method == "GET" { "1" } else { "2" })
+      target = "{path}?{if method == "GET" { alongside } else { "" }}{name}=%3F"
+      body = if method == "GET" { "" } else { valid_body(route) }
+      expect admin().call(method, target, body).status() == 400
+      expect with_token("nobody", "0".repeat(32)).call(method, target, body).status() == 401
+    }
+
+    expect saved_rows() == before
+  })
+}
+
+test "no route ignores a parameter that another takes, or one that's given twice" {
+  name = each("filter", "sort", "after", "limit", "id", "", "Limit", "limit[]", "%6Cimit")
+  check_not_ignored(name, alongside: each("", "limit=1&"))
+}
+
+type ParameterName = Text where it.size <= 40
+
+test "no route ignores any other parameter" (name: ParameterName) {
+  set_time_limit(5m)
+  check_not_ignored(name.percent_encode(), alongside: "")
+}
+
 // ## Against a plain model
 
 type Slot = Int where 0 <= it <= 3  // The server asks for four measurements at once.
