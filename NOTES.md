@@ -5,7 +5,6 @@
 - **Can a mistake be taken back?** No. After a target of 23 is entered for -23, and corrected, every item that was compliant stays pending until it's measured, which may take weeks. Nor can an imported reading be corrected. The alternative is a way to withdraw the last spec.
 - **Does a retry keep the key of a sixth try that got no answer?** It does, as after any other try that got none, and so does a change that requeues the item. If the meter hangs on one key for good, that program can't be measured. The alternative is a new key at each retry, which may measure a program twice.
 - **Should an outage of the meter use up tries?** It does, so one of about six hours can give up the whole queue, until an engineer retries it. The alternative is to pause the queue.
-- **Should a search that may mislead be refused?** A parameter such as `?verdict=failed` is ignored.
 - **Should an old verdict keep the reading that earned it?** It doesn't, so it may be shown beside a later reading that contradicts it. The alternative is to keep every reading.
 - **Does a change of the ceiling alone requeue anything?** SPEC.md's rule speaks of "a loudness", but it also lists the ceiling among the changes, and wants the same verdict for every item that isn't requeued. So a reading is taken to be a loudness and a true peak, each widened by an uncertainty of its own, and an item is requeued if the verdicts differ anywhere in that range.
 - **What's the verdict when the uncertainty straddles a limit?** It goes by the measured values. The uncertainty only decides what's requeued.
@@ -22,6 +21,7 @@
 7. An account has at most one token that works.
 8. A key that the meter is recorded as having answered is never sent again, and no two programs share a key.
 9. Entering a spec never makes a search that names no spec, and is under way, repeat a program or switch specs.
+10. A request is refused rather than answered with one of its parameters ignored.
 
 ## Other rules
 - Items can't be added until there's a spec. They and specs are never edited or deleted, except that a measurement replaces an item's reading.

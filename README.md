@@ -29,7 +29,7 @@ Enter the spec that's in force, add the archive, and then change the spec:
     api /items -G --data-urlencode 'filter=spec_id = 2 and verdict != "compliant" and aired_on >= 2020-01-01'
 
 ## Routes
-Each takes a bearer token. An admin may do what an engineer may, and an engineer what staff may. A list gives up to 200 `items`, or `limit`, and a `next` to pass as `after`. A write to the specs or the archive that repeats an `Idempotency-Key` header gets the first reply.
+Each takes a bearer token. An admin may do what an engineer may, and an engineer what staff may. A list gives up to 200 `items`, or `limit`, and a `next` to pass as `after`. A write to the specs or the archive that repeats an `Idempotency-Key` header gets the first reply. A query parameter that a route doesn't take gets a 400 with its name, except at `/healthz`.
 
 | Route | Who | |
 |-|-|-|

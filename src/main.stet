@@ -15,6 +15,7 @@ import ./given_up
 import ./items
 import ./measuring
 import ./meter { Meter }
+import ./parameters
 import ./refusals
 import ./search
 import ./specs
@@ -81,6 +82,7 @@ fn main() {
       request => access.sign_in(request, admin_token),
       refusals.respond,
       router => add_routes(edit router, the_meter),
+      order: parameters.RefuseUnknown {},
     )
   }
 }

@@ -1306,6 +1306,24 @@ test "a parameter that a route doesn't take is refused by name, but not to a str
   })
 }
 
+test "each list still takes a limit, and a place to go on from" {
+  with_given_up(() => {
+    _ = enter_spec("-24")
+    (path, expected) = each(("/items", "2"), ("/given-up", "2"), ("/specs", "1"))
+    after = admin().get("{path}?limit=1").text_at("next")
+    expect listed(admin().get("{path}?%6Cimit=1&after={after}"), "id") == expected
+    expect admin().call("HEAD", "{path}?limit=1", "").status() == 200
+  })
+}
+
+test "a repeat of a write is refused too, if it has gained a parameter" {
+  with_server(() => {
+    client = admin().with_header("idempotency-key", "k")
+    expect client.post("/specs", valid_body("/specs")).status() == 201
+    expect client.post("/specs?dry_run", valid_body("/specs")).status() == 400
+  })
+}
+
 fn saved_rows() -> List<List<Text?>> {
   test_db.rows("""
     select account::text from account union all select spec::text from spec
