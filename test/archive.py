@@ -139,6 +139,21 @@ def check_busy_changes(first, second):
     check_verdicts(spec, second)
 
 
+def check_report_across(new):
+    """A change, and its measurements, come after a report's first page. The other copy has the rest."""
+    def pages(after, copy):
+        while after is not None:
+            page = call("/items?" + urllib.parse.urlencode({"sort": "loudness", "after": after}), copy=copy)
+            yield [(item["id"], item["spec_id"], item["verdict"]) for item in page["items"]], page.get("next")
+            after = page.get("next")
+
+    before = list(pages("", copy=0))
+    spec = enter_spec(new)
+    assert spec["requeued"] > 0
+    check_verdicts(spec, new)
+    assert [shown for shown, _ in pages(before[0][1], copy=1)] == [shown for shown, _ in before[1:]]
+
+
 def main():
     house = Limits(-2300, 100, -100)
     enter_spec(house)
@@ -153,6 +168,7 @@ def main():
 
     check_one_change(house, Limits(-2305, 100, -110))
     check_busy_changes(Limits(-2305, 115, -110), Limits(-2300, 115, -105))
+    check_report_across(Limits(-2320, 115, -105))
 
 
 def run(story, meter_handler=Meter):
