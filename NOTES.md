@@ -1,18 +1,11 @@
 # Notes
 
 ## Open questions about the spec
-- **May an item that wasn't requeued end up with different verdicts?** SPEC.md says no, but it can if a change comes while the item waits for an earlier change's measurement, and the new reading is outside the old one's uncertainty (rule 2). The alternative is to count every waiting item as requeued, which breaks SPEC.md's "exactly when".
 - **Can a mistake be taken back?** No. After a target of 23 is entered for -23, and corrected, every item that was compliant stays pending until it's measured, which may take weeks. Nor can an imported reading be corrected. The alternative is a way to withdraw the last spec.
 - **Does a retry keep the key of a sixth try that got no answer?** It does, as after any other try that got none, and so does a change that requeues the item. If the meter hangs on one key for good, that program can't be measured. The alternative is a new key at each retry, which may measure a program twice.
-- **Should an outage of the meter use up tries?** It does, so one of about six hours can give up the whole queue, until an engineer retries it. The alternative is to pause the queue.
-- **Should an old verdict keep the reading that earned it?** It doesn't, so it may be shown beside a later reading that contradicts it. The alternative is to keep every reading.
-- **Does a change of the ceiling alone requeue anything?** SPEC.md's rule speaks of "a loudness", but it also lists the ceiling among the changes, and wants the same verdict for every item that isn't requeued. So a reading is taken to be a loudness and a true peak, each widened by an uncertainty of its own, and an item is requeued if the verdicts differ anywhere in that range.
-- **What's the verdict when the uncertainty straddles a limit?** It goes by the measured values. The uncertainty only decides what's requeued.
-- **Is there more than one spec at a time?** No: the archive has one, and each new spec replaces the last.
-- **What does the measuring?** SPEC.md doesn't say. It's taken to be another HTTP service, the meter.
 
 ## Rules that must always hold
-1. An item is requeued exactly when its stored reading, widened by its uncertainty, reaches a point where the old and new verdicts differ.
+1. An item is requeued exactly when its stored reading, widened by its uncertainty, reaches a point where the old and new verdicts differ. The peak is widened as well as the loudness, so a change of the ceiling alone can requeue it.
 2. A change gives an item that it doesn't requeue the same verdict under both specs. If that's compliant or noncompliant, it stays so. If it's pending, failed or given up, the two stay alike until a reading comes, which each spec then judges. They can differ only if that reading is outside the old one's uncertainty, since the new reading is the better one.
 3. An item whose measurement has failed or been given up is never shown as compliant under the new spec.
 4. One spec change never queues the same item twice.
@@ -24,12 +17,15 @@
 10. A request is refused rather than answered with one of its parameters ignored.
 
 ## Other rules
+- One spec is in force at a time, and each new one replaces the last.
+- A verdict goes by the measured values, even if their uncertainty straddles a limit.
+- The meter is another HTTP service.
 - Items can't be added until there's a spec. They and specs are never edited or deleted, except that a measurement replaces an item's reading.
 - An item that's added is judged by its stored reading, and has no verdict under earlier specs.
 - A verdict of compliant or noncompliant is never rewritten. A search always shows the item's latest reading, so an old spec's verdict may come from an earlier one.
 - A search that names no spec sorts a program by what it had before a later spec queued it, though it filters by, and shows, what it has now. A measurement that was already waiting, or a retry, can still move a program between pages that are sorted by reading, `measured_on` or `verdict`.
 - A change that requeues an item that's already in the queue doesn't add a measurement, or reset its tries. One that requeues an item that was given up gives it six more, and it's pending again under every spec that had given it up.
-- Any failure counts toward the six. A try that this server's own crash cuts short doesn't, and is made again within about five minutes.
+- Any failure counts toward the six, so an outage of the meter uses up tries, and an engineer retries them all afterwards. A try that this server's own crash cuts short doesn't, and is made again within about five minutes.
 - A bad status is an answer even if its body breaks off, and so is a reply that's too large. A 2xx that breaks off is no answer, so it keeps its key.
 - A token is checked when a request arrives, so a write that's waiting for a change is saved even if its token is replaced meanwhile.
 - A search that compares `verdict` for equality with a word that isn't a verdict is refused. So is one that compares `spec_id` or `spec_name` with `null`, which picks out no spec.
