@@ -25,7 +25,7 @@
 - A verdict of compliant or noncompliant is never rewritten. A search always shows the item's latest reading, so an old spec's verdict may come from an earlier one.
 - A search that names no spec sorts a program by what it had before a later spec queued it, though it filters by, and shows, what it has now. A measurement that was already waiting, or a retry, can still move a program between pages that are sorted by reading, `measured_on` or `verdict`.
 - A change that requeues an item that's already in the queue doesn't add a measurement, or reset its tries. One that requeues an item that was given up gives it six more, and it's pending again under every spec that had given it up.
-- Any failure counts toward the six, so an outage of the meter uses up tries, and an engineer retries them all afterwards. A try that this server's own crash cuts short doesn't, and is made again within about five minutes.
+- Any failure counts toward the six, so an outage of the meter uses up tries, and an engineer retries them all afterwards. A try that this server's own crash cuts short doesn't count, and is made again within about five minutes.
 - A bad status is an answer even if its body breaks off, and so is a reply that's too large. A 2xx that breaks off is no answer, so it keeps its key.
 - A token is checked when a request arrives, so a write that's waiting for a change is saved even if its token is replaced meanwhile.
 - A search that compares `verdict` for equality with a word that isn't a verdict is refused. So is one that compares `spec_id` or `spec_name` with `null`, which picks out no spec.
