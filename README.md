@@ -55,7 +55,7 @@ A result always shows the item's latest reading. So beware that a verdict under 
 
 A filter has `=`, `!=`, `<`, `<=`, `>`, `>=`, `in (…)`, `contains`, `and`, `or` and `not`, and a sort looks like `-aired_on,title`. The fields are `verdict`, `spec_id`, `spec_name`, `was_requeued`, `aired_on`, `measured_on`, `id`, `reference`, `title` and the four of a reading.
 
-**The meter** is sent `POST /measurements` with `{"reference": "news-0412"}`. It has to answer with a 2xx and a reading, in the form above. Anything else is a failure. Each call has an `Idempotency-Key`, and the meter may repeat its answer to one that it has seen. So after a bad status or an invalid reading, the next try has a new key. After a try that got no answer, or that a crash cut short, the next keeps the key, since the meter may have finished that work.
+**The meter** is sent `POST /measurements` with `{"reference": "news-0412"}`. It has to answer with a 2xx and a reading, in the form above. Anything else is a failure. Each call has an `Idempotency-Key`, and the meter may repeat its answer to one that it has seen. So after a bad status or an invalid reading, the next try has a new key. After a try that got no answer, or that a crash cut short, the next keeps the key, since the meter may have finished that work. But an item that was given up always has a new key when it's queued again.
 
 **Size.** With a million items on four cores, a change of spec took 28 to 35 seconds, of which the database's checks were about 7. After an outage that gave up 570,000 of them, a change that requeued those took 80 seconds, and a retry of them all up to 103. A search of the spec in force took up to about a second, and one of seven specs up to 5. If a report is sorted by a reading, `measured_on` or `verdict`, and a change of spec comes between its pages, each later page takes up to 2. During a change, searches go on, and other writes wait for up to 30 minutes, which is as long as a change may take. If it takes over five, a program whose answer was waiting to be saved may be asked for again.
 
@@ -85,7 +85,7 @@ Postgres refuses a commit that breaks one of these, whichever route or job made 
 - Only an item that's in the queue gets a new reading, or becomes measured.
 - An item has one verdict under a spec, so a change can't record it as requeued twice.
 - The first admin has no stored token, so changing `ADMIN_TOKEN` ends its only one.
-- A queued item has a time for its next try. The count behind the meter's `Idempotency-Key` goes up by one when a measured item is queued, or a failure is recorded that the meter answered, and at no other time.
+- A queued item has a time for its next try. The count behind the meter's `Idempotency-Key` goes up by one when an item enters the queue, or a failure is recorded that the meter answered, and at no other time.
 
 ## What's only tested
 - That a change puts each item's stored reading and the right two specs through the proved rule, and so requeues exactly the right items.

@@ -125,5 +125,7 @@ pub Migrations is db.Schema {
           primary key (spec_id, item_id))
         """,
     ),
+    db_rules.drop("key_follows_answers"),
+    row_rules.key_follows_tries,
   ]
 }

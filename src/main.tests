@@ -1070,6 +1070,21 @@ test "six bad answers are to six keys, and a retry has a seventh" {
   })
 }
 
+test "six tries with no answer are to one key, and a retry has another" {
+  with_server(meter_timeout: 5s, () => {
+    usual_start()
+    for _ in 0..5 {
+      wait(7s)
+      restart_after(5h)
+    }
+
+    expect come_to_be("given_up", `reference = "a"`)
+    expect admin().post("/given-up/1/retry", "").int_at("retried") == 1
+    wait(2s)
+    expect key_numbers() == [1, 1, 1, 1, 1, 1, 2]
+  })
+}
+
 test "an upgrade ends the keys that an older build recorded as answered, and no others" {
   stored: Sql = """
     insert into spec (name, target, tolerance, peak_ceiling) values ('House', -24, 1, -1);
@@ -1139,8 +1154,8 @@ fn try_both(ending: Ending, prefers_retry: Bool) {
   wait(if ending == :silence { 7s } else { 2s })
 }
 
-// Checks that a try has its program's last key if that wasn't answered, and otherwise one that no
-// program has had.
+// Checks that a try has its program's last key if that wasn't answered or given up on, and
+// otherwise one that no program has had.
 fn check_keys(endings: [Ending], prefers_retry: Bool) {
   with_server(meter_timeout: 5s, () => {
     _ = enter_spec("-23")
@@ -1161,6 +1176,8 @@ fn check_keys(endings: [Ending], prefers_retry: Bool) {
         used.add(key)
         if not ending.is_answer { unanswered[name] = key }
       }
+
+      if verdicts() == "given_up given_up" { unanswered.clear() }
     }
   })
 }
@@ -1171,7 +1188,7 @@ test "a key is sent until it's answered, and never after" (endings: Endings, pre
 }
 
 // Drawn tries seldom fail six times in a row.
-test "the same goes for the key of a sixth try, when a retry or a change brings a seventh" {
+test "a seventh try has a new key however the sixth ended, whether a retry or a change brings it" {
   set_time_limit(5m)
   endings = List.filled(5, Ending.error) + [each(Ending.error, :silence), :error, :measured]
   check_keys(endings, prefers_retry: each(false, true))
@@ -1262,8 +1279,8 @@ test "two retries and a change that arrive together queue each item once" {
     expect retried is 0 | 1 | 3
     expect verdicts("spec_id >= 1") == "pending pending pending pending pending pending"
 
-    // They keep their keys, and queuing one a second time would have moved its key.
-    expect test_db.rows("select id from item where times_queued = 0").size == 3
+    // Queuing one a second time would have moved its key again.
+    expect test_db.rows("select id from item where times_queued = 1").size == 3
     wait(2s)
     expect [tries_of("p1"), tries_of("p2"), tries_of("p3")] == [1, 1, 1]
   })

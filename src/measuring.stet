@@ -8,13 +8,13 @@ import ./access
 import ./meter { Answer, Meter }
 import ./recheck { Item, Progress, Spec }
 
-// Gives each of these items a fresh set of tries, beginning now. `times_queued` is the number of
-// its key at the meter. For an item that was given up, its last failure has already chosen that.
+// Gives each of these items a fresh set of tries, beginning now, and a new key at the meter.
+// `times_queued` is that key's number.
 pub fn queue(edit tx: Tx, ids: [Int]) {
   tx.execute("""
     update {access.items()}
     set status = 'queued', due_at = now(), failures = 0, last_error = null,
-      times_queued = times_queued + case when status = 'given_up' then 0 else 1 end
+      times_queued = times_queued + 1
     where id = any({ids})
     """)
 

@@ -85,7 +85,7 @@ claim every failures: Int {
 // Why a try failed.
 pub type Failure = bad_status(Int) | bad_reading | no_answer(cause: Text)
 
-// The rule `key_follows_answers`, in src/row_rules.stet, goes by the words "no answer".
+// The rule `key_follows_tries`, in src/row_rules.stet, goes by the words "no answer".
 fn Failure.reason(self) -> Text {
   match self {
     :bad_status(status) => "the meter answered {status}"

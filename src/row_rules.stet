@@ -199,14 +199,27 @@ pub const end_answered_keys = db.step(
     """,
 )
 
-// `times_queued` is in the meter's idempotency key. If it moved early, the program would be
-// measured twice, and if it didn't move, the meter could repeat its last answer.
+// `key_follows_tries` has replaced this.
 pub const key_follows_answers = db_rules.on_update(
   "key_follows_answers",
   "item",
   """
     new.times_queued = old.times_queued + case
       when old.status = 'measured' and new.status <> 'measured' then 1
+      when new.failures > old.failures and new.last_error not like 'no answer%' then 1
+      else 0 end
+    """,
+)
+
+// `times_queued` is in the meter's idempotency key. If it moved early, the program would be
+// measured twice. If it didn't move, the meter could repeat its last answer, or hang on it again.
+pub const key_follows_tries = db_rules.on_update(
+  "key_follows_tries",
+  "item",
+  """
+    new.times_queued = old.times_queued + case
+      when old.status = 'measured' and new.status <> 'measured' then 1
+      when old.status = 'given_up' and new.status = 'queued' then 1
       when new.failures > old.failures and new.last_error not like 'no answer%' then 1
       else 0 end
     """,

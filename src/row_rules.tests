@@ -117,20 +117,20 @@ test "an item that was given up can't be passed off as measured" {
 
 type Changes {}
 
-test "an item gets a new key exactly when it begins a measurement, or a bad answer is counted" {
+test "an item gets a new key exactly when it enters the queue, or a bad answer is counted" {
   (id, changes, verdict, fitting) = each<(Int, sql.Fragment<Changes>, Str, Int)>(
     (2, "status = 'queued'", "pending", 0),
     (2, "status = 'retrying', failures = 1, last_error = 'the meter answered 500'", "failed", 1),
     (2, "status = 'retrying', failures = 1, last_error = 'no answer from the meter'", "failed", 0),
     (3, "status = 'given_up', failures = 6, due_at = null, last_error = 'bad'", "given_up", 1),
-    (4, "status = 'queued', failures = 0, due_at = now()", "pending", 0),
+    (4, "status = 'queued', failures = 0, due_at = now()", "pending", 1),
   )
 
   step = each(-1..=2)
   expect outcome([
     "update item set {changes}, times_queued = times_queued + {step} where id = {id}",
     "update ruling set verdict = {verdict} where item_id = {id} and spec_id = 2",
-  ]) == if step == fitting { "saved" } else { broke("key_follows_answers") }
+  ]) == if step == fitting { "saved" } else { broke("key_follows_tries") }
 }
 
 test "an item that was measured can't be queued with the key that measured it" {
@@ -139,7 +139,7 @@ test "an item that was measured can't be queued with the key that measured it" {
       "update item set status = 'queued', due_at = now() where id = 1",
       "insert into ruling values (1, 3, 'pending', true)",
     ]
-  ) == broke("key_follows_answers")
+  ) == broke("key_follows_tries")
 }
 
 test "a change can't record an item twice, and a queued item always has a next try" {
