@@ -34,6 +34,7 @@ Each takes a bearer token. An admin may do what an engineer may, and an engineer
 | Route | Who | |
 |-|-|-|
 | `POST /specs` | engineer | Puts a spec in force, and says how many items it `requeued` |
+| `POST /specs/preview` | engineer | Says what entering that spec would do, and changes nothing |
 | `GET /specs`, `GET /specs/:id` | staff | The specs, newest first, or one with a count of each verdict |
 | `POST /items` | engineer | Adds 1 to 1,000 items, all or none. `reference` is unique, and `aired_on` is optional |
 | `GET /items?filter=…&sort=…` | staff | Searches the archive |
@@ -48,6 +49,8 @@ Levels are in LUFS and dBTP, and are stored exactly, in hundredths. One with a f
 **Verdicts.** An item is `compliant` if its loudness is within the tolerance of the target and its true peak is at most the ceiling, and otherwise `noncompliant`. Once it's requeued, it's `pending` until it's measured, `failed` between tries, and `given_up` after the sixth failure. The delays are 1, 4, 16, 64 and 256 minutes.
 
 An item that a change doesn't requeue keeps its verdict. If it's still waiting for an earlier change's measurement, both specs wait, and each judges the new reading. So they can end up differing, but only if that reading is outside the old one's uncertainty.
+
+**Previews.** A preview takes the body of `POST /specs`. It gives `requeued` and `verdicts` as they'd be just after entering the spec, `new_measurements`, which is how many of those requeued aren't in the queue already, and `would_pass`, which is how many stored readings meet its limits.
 
 **Searches.** A result is an item with its verdict under one spec. That's the spec that was in force for the search's first page, unless the filter names `spec_id` or `spec_name` anywhere. A value that's compared with one of those by `=`, `!=` or `in` has to pick out exactly one spec, or the search gets a 400 that gives the value. Several specs may have one name, and the 400 then gives their ids. That's judged at the first page, so a name that's used again later doesn't stop a report or change its spec.
 

@@ -16,6 +16,7 @@ import ./items
 import ./measuring
 import ./meter { Meter }
 import ./parameters
+import ./preview
 import ./refusals
 import ./search
 import ./specs
@@ -46,6 +47,7 @@ fn add_routes(edit router: http.Router<Text>, meter: Meter) {
   accounts.add_routes(edit router)
   given_up.add_routes(edit router)
   items.add_routes(edit router)
+  preview.add_routes(edit router)
   search.add_routes(edit router)
   specs.add_routes(edit router)
   router.background(() => measuring.run(meter))

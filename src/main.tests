@@ -114,8 +114,21 @@ fn enter_spec(
   client: TestClient = admin(),
   name: Str = "House",
 ) -> Reply {
+  client.post("/specs", spec_body(target, tolerance, ceiling, name))
+}
+
+fn spec_body(target: Str, tolerance: Str, ceiling: Str = "-1", name: Str = "House") -> Text {
   limits = "\{\"target\":{target},\"tolerance\":{tolerance},\"peak_ceiling\":{ceiling}}"
-  client.post("/specs", "\{\"name\":\"{name}\",\"limits\":{limits}}")
+  "\{\"name\":\"{name}\",\"limits\":{limits}}"
+}
+
+fn preview_spec(
+  target: Str,
+  tolerance: Str,
+  ceiling: Str = "-1",
+  client: TestClient = admin(),
+) -> Reply {
+  client.post("/specs/preview", spec_body(target, tolerance, ceiling))
 }
 
 fn reading(loudness: Str, peak: Str = "-6") -> Text {
@@ -220,6 +233,7 @@ fn set_up_people(name: Str) -> Customer {
   staff = add_account("{name} staff", "staff")
   _ = enter_spec("-23", client: engineer, name: name)
   _ = add_items([item("{name} news", "-23.5")], engineer)
+  _ = preview_spec("-24", "1", client: engineer)
   _ = staff.get("/items?filter={`title contains "news"`.percent_encode()}&sort=-aired_on")
   Customer {
     people: [admin(), engineer, staff],
@@ -944,7 +958,7 @@ fn valid_body(route: Str) -> Text {
   match route {
     "/accounts" => `{"name":"ann","role":"staff"}`
     "/items" => "\{\"items\":[{item("news", "-23")}]}"
-    "/specs" => `{"name":"House","limits":{"target":-23,"tolerance":1,"peak_ceiling":-1}}`
+    "/specs" | "/specs/preview" => spec_body("-23", "1")
     else => ""
   }
 }
@@ -1302,6 +1316,84 @@ test "staff see each spec, newest first, and how its recheck is going" {
   })
 }
 
+// ## Previews
+
+// Spec 2 requeues only item a, and the meter holds that call.
+fn tighten() {
+  _ = enter_spec("-23", name: "R 128")
+  levels = [("a", "-22.45"), ("b", "-23"), ("c", "-30"), ("d", "-32")]
+  _ = add_items(levels.map(((name, level)) => item(name, level, "-3")))
+  expect enter_spec("-23", "0.5", name: "Tighter").int_at("requeued") == 1
+}
+
+// It requeues a, b and d.
+fn enter_typo() -> Reply { enter_spec("-32", "0.5") }
+
+fn counts_under(spec_id: Int) -> Text { admin().get("/specs/{spec_id}").json_at("verdicts") }
+
+test "a preview changes nothing, and gives the numbers that entering the spec then does" {
+  with_server(() => {
+    tighten()
+    wait(2s)
+    before = saved_rows()
+    previewed = preview_spec("-32", "0.5")
+    expect previewed.status() == 200 and previewed.int_at("requeued") == 3
+    expect previewed.int_at("new_measurements") == 2 and previewed.int_at("would_pass") == 1
+    expect previewed.json_at("verdicts")
+      == `{"compliant":0,"noncompliant":1,"pending":3,"failed":0,"given_up":0}`
+    wait(2s)
+    expect saved_rows() == before and listed(admin().get("/specs"), "id") == "2 1"
+    expect Peers.orders.map(order => order.text_at("reference")) == ["a"]
+
+    entered = enter_typo()
+    expect entered.int_at("id") == 3 and entered.int_at("requeued") == 3
+    expect counts_under(3) == previewed.json_at("verdicts")
+  })
+}
+
+test "before there's a spec, a preview is all zeros" {
+  with_server(() => {
+    previewed = preview_spec("-23", "1")
+    expect previewed.int_at(each("requeued", "new_measurements", "would_pass")) == 0
+    expect previewed.json_at("verdicts")
+      == `{"compliant":0,"noncompliant":0,"pending":0,"failed":0,"given_up":0}`
+  })
+}
+
+test "a preview is for engineers, and refuses what entering a spec does" {
+  with_server(() => {
+    expect preview_spec("-23", "1", client: add_account("sam", "staff")).status() == 403
+    expect preview_spec("-23", "1", client: add_account("eve", "engineer")).status() == 200
+    for body in [
+      spec_body("-23.005", "1"),
+      spec_body("-23", "-1"),
+      spec_body("-23", "1", name: ""),
+    ] {
+      refused = admin().post("/specs/preview", body)
+      expect refused.status() == 400 and refused.body == admin().post("/specs", body).body
+    }
+  })
+}
+
+test "a preview needs no turn at the archive" {
+  with_server(() => {
+    tighten()
+    with_archive_locked(() => { expect preview_spec("-32", "0.5").int_at("requeued") == 3 })
+  })
+}
+
+test "a preview that races a change sees the archive before it or after it" {
+  with_server(() => {
+    tighten()
+    replies = simulate(only: [], () => tasks.map_index(2, at => {
+      if at == 0 { enter_typo() } else { preview_spec("-32", "0.5") }
+    }))
+
+    expect (replies[1].int_at("requeued"), replies[1].int_at("new_measurements")) is (3, 2) | (0, 0)
+    expect replies[1].json_at("verdicts") == counts_under(3)
+  })
+}
+
 // ## Query parameters
 
 test "a parameter that a route doesn't take is refused by name, but not to a stranger" {
@@ -1393,8 +1485,15 @@ type Action =
 type Actions = List<Action> where it.size <= 10
 
 fn enter_both(edit archive: Archive, band: Band) {
-  entered = enter_spec(in_units(band.target), in_units(band.tolerance), in_units(band.ceiling))
+  (target, tolerance) = (in_units(band.target), in_units(band.tolerance))
+  previewed = preview_spec(target, tolerance, in_units(band.ceiling))
+  entered = enter_spec(target, tolerance, in_units(band.ceiling))
+  queued_before = archive.queue_size()
   expect entered.int_at("requeued") == archive.enter(band)
+  expect previewed.int_at("requeued") == entered.int_at("requeued")
+  expect previewed.json_at("verdicts") == counts_under(entered.int_at("id"))
+  expect previewed.int_at("new_measurements") == archive.queue_size() - queued_before
+  expect previewed.int_at("would_pass") == archive.count_passing(band)
 }
 
 fn add_both(edit archive: Archive, sound: Sound) {

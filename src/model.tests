@@ -78,6 +78,14 @@ pub fn Archive.enter(edit self, band: Band) -> Int {
   requeued
 }
 
+pub fn Archive.queue_size(self) -> Int {
+  @programs.count(program => program.failures is not none and not program.is_given_up())
+}
+
+pub fn Archive.count_passing(self, band: Band) -> Int {
+  @programs.count(program => band.passes(program.sound.loudness, program.sound.peak))
+}
+
 // Returns whether that program was given up.
 pub fn Archive.retry(edit self, at: Int) -> Bool {
   edit program = @programs.get(at) else return false

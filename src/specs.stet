@@ -29,7 +29,7 @@ pub fn in_force() -> sql.Statement<Spec> {
 
 type Name = Text where 1 <= it.char_count() <= 200
 
-data NewSpec is Json { name: Name, limits: Limits }
+pub data NewSpec is Json { name: Name, limits: Limits }
 
 data Entered is Json, Row {
   id: Id<Specs>,
@@ -75,8 +75,10 @@ fn show_spec(_: Staff, id: Int) -> Summary {
     select verdict, count(*) as items from {access.rulings()} where spec_id = {id} group by verdict
     """)
 
-  var verdicts = Map<Text, Int>()
-  for verdict in Verdict.all { verdicts[verdict.name] = 0 }
+  var verdicts = no_verdicts()
   for tally in tallies { verdicts[tally.verdict.name] = tally.items }
   Summary { spec, verdicts }
 }
+
+// A count of 0 for each verdict.
+pub fn no_verdicts() -> Map<Text, Int> { Map.of(Verdict.all, verdict => (Text(verdict.name), 0)) }

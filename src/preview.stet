@@ -1,0 +1,48 @@
+// Engineers see what a spec would cost before they enter it.
+import json { Json }
+import sql { Row }
+import server/db
+import server/http
+import server/verbs { Verbs }
+import ./access { Engineer }
+import ./changeover
+import ./loudness { Limits }
+import ./recheck { Item, Spec }
+import ./specs { NewSpec }
+
+pub fn add_routes(edit router: http.Router<Text>) {
+  // This reads the whole archive, and may wait for a connection that a waiting write has.
+  options = http.Options { time_limit: changeover.time_limit, cpu: 60s, cancel_on_disconnect: true }
+  router.with(options, group => group.write("POST /specs/preview", preview))
+}
+
+data Preview is Json {
+  requeued: Int = 0,
+  verdicts: Map<Text, Int>,
+  new_measurements: Int = 0,
+  would_pass: Int = 0,
+}
+
+data Stored is Row { item: Item, in_force: Limits }
+
+fn preview(_: Engineer, new: NewSpec) -> Preview {
+  // One statement sees the spec and the items at one moment, and needs no lock.
+  archive: sql.Statement<Stored> = """
+    select item.*, target, tolerance, peak_ceiling
+    from {access.items()}, (select * from {access.specs()} order by id desc limit 1) in_force
+    """
+
+  proposed = Spec { id: 0, limits: new.limits }  // No spec has this id.
+  var totals = Preview { verdicts: specs.no_verdicts() }
+  db.each_batch(archive, batch => {
+    for stored in batch {
+      carried = stored.item.carry_over(stored.in_force, proposed)
+      totals.verdicts.increment(carried.ruling.verdict.name)
+      if carried.ruling.was_requeued { totals.requeued += 1 }
+      if carried.needs_queuing { totals.new_measurements += 1 }
+      if new.limits.accepts(stored.item.reading) { totals.would_pass += 1 }
+    }
+  })
+
+  totals
+}
