@@ -127,5 +127,9 @@ pub Migrations is db.Schema {
     ),
     db_rules.drop("key_follows_answers"),
     row_rules.key_follows_tries,
+    // Whether the item had been given up when it last entered the queue.
+    db.step("add_was_given_up", "alter table item add was_given_up boolean not null default false"),
+    row_rules.mark_retried,
+    row_rules.retry_is_marked,
   ]
 }

@@ -1032,6 +1032,27 @@ test "an upgrade reopens what an older build left given up, though it was queued
   })
 }
 
+test "an upgrade marks what an older build gave up and queued again, and nothing else" {
+  // Spec 2 queued the first three. A retry brought back the second, and spec 3 the third. Spec 3
+  // was the first to queue the last.
+  stored: Sql = """
+    insert into spec (name, target, tolerance, peak_ceiling, entered_at)
+    select 'House', -22 - n, 1, -1, make_date(2027, 1, n) from generate_series(1, 3) n;
+    with added as (
+      insert into item (reference, title, measured_on, loudness, loudness_uncertainty, true_peak,
+        peak_uncertainty, status, due_at)
+      select n, 'A program', '2021-06-01', -24.5, 0.1, -6, 0.2, 'queued', make_date(2027, 1, day)
+      from (values (1, 2), (2, 9), (3, 3), (4, 3)) due (n, day) returning id)
+    insert into ruling
+    select added.id, spec.id, case when waits then 'pending' else 'noncompliant' end, waits
+    from added, spec, lateral (select spec.id = 3 or spec.id = 2 and added.id < 4 as waits) queued
+    """
+
+  with_upgrade(stored, migrated: 27, () => {
+    expect test_db.rows("select id from item where was_given_up order by id") == [["2"], ["3"]]
+  })
+}
+
 // ## The meter's keys
 
 // The key of each call so far, numbered in the order that they first came.

@@ -14,7 +14,7 @@ pub fn queue(edit tx: Tx, ids: [Int]) {
   tx.execute("""
     update {access.items()}
     set status = 'queued', due_at = now(), failures = 0, last_error = null,
-      times_queued = times_queued + 1
+      times_queued = times_queued + 1, was_given_up = (status = 'given_up')
     where id = any({ids})
     """)
 

@@ -224,3 +224,29 @@ pub const key_follows_tries = db_rules.on_update(
       else 0 end
     """,
 )
+
+// ## Measurements that have failed
+
+// A retry used to leave no mark. But until a try fails, an item is due at the very moment that the
+// spec which queued it was entered, and that's the first of the specs that wait for it. So one
+// that's pending and due at another time has been queued again.
+pub const mark_retried = db.step(
+  "mark_retried",
+  """
+    update item set was_given_up = true
+    where status = 'queued' and due_at is distinct from (
+      select entered_at from ruling join spec on spec.id = spec_id
+      where item_id = item.id and verdict = 'pending' order by spec_id limit 1)
+    """,
+)
+
+// A retry clears an item's failures, so only this tells it from a measurement that has had none.
+pub const retry_is_marked = db_rules.on_update(
+  "retry_is_marked",
+  "item",
+  """
+    new.was_given_up = case
+      when new.status = 'queued' and old.status <> 'queued' then old.status <> 'measured'
+      else old.was_given_up end
+    """,
+)

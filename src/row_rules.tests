@@ -123,7 +123,7 @@ test "an item gets a new key exactly when it enters the queue, or a bad answer i
     (2, "status = 'retrying', failures = 1, last_error = 'the meter answered 500'", "failed", 1),
     (2, "status = 'retrying', failures = 1, last_error = 'no answer from the meter'", "failed", 0),
     (3, "status = 'given_up', failures = 6, due_at = null, last_error = 'bad'", "given_up", 1),
-    (4, "status = 'queued', failures = 0, due_at = now()", "pending", 1),
+    (4, "status = 'queued', failures = 0, due_at = now(), was_given_up = true", "pending", 1),
   )
 
   step = each(-1..=2)
@@ -140,6 +140,23 @@ test "an item that was measured can't be queued with the key that measured it" {
       "insert into ruling values (1, 3, 'pending', true)",
     ]
   ) == broke("key_follows_tries")
+}
+
+test "an item that was given up is marked when it's queued again, and stays so" {
+  retry: List<sql.Statement> = [
+    """
+      update item set status = 'queued', due_at = now(), times_queued = 2, was_given_up = true
+      where id = 4
+      """,
+    "update ruling set verdict = 'pending' where item_id = 4 and spec_id = 2",
+  ]
+
+  unmarked = each<sql.Statement>(
+    "update item set was_given_up = false where id = 4",
+    "update item set status = 'queued' where id = 3",
+  )
+
+  expect outcome([unmarked], earlier: retry) == broke("retry_is_marked")
 }
 
 test "a change can't record an item twice, and a queued item always has a next try" {
