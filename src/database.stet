@@ -131,5 +131,23 @@ pub Migrations is db.Schema {
     db.step("add_was_given_up", "alter table item add was_given_up boolean not null default false"),
     row_rules.mark_retried,
     row_rules.retry_is_marked,
+    db.step("add_restores", "alter table spec add restores bigint unique references spec"),
+    // `cancelled_by` is the entry that the withdrawal made. An older build can't read this verdict.
+    db.step(
+      "add_cancelled",
+      """
+        alter table ruling
+          add cancelled_by bigint,
+          add constraint cancelled_by_an_entry
+            check ((cancelled_by is not null) = (verdict = 'cancelled')),
+          drop constraint ruling_verdict_check,
+          add constraint ruling_verdict_check check (verdict in
+            ('compliant', 'noncompliant', 'pending', 'failed', 'given_up', 'cancelled'))
+        """,
+    ).block_rollback(),
+    row_rules.restores_is_final,
+    row_rules.cancelled_is_final,
+    row_rules.check_withdrawals,
+    row_rules.limit_withdrawals,
   ]
 }

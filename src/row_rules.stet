@@ -250,3 +250,95 @@ pub const retry_is_marked = db_rules.on_update(
       else old.was_given_up end
     """,
 )
+
+// ## A withdrawal
+
+pub const restores_is_final =
+  db_rules.on_update("restores_is_final", "spec", "new.restores is not distinct from old.restores")
+
+pub const cancelled_is_final = db_rules.on_update(
+  "cancelled_is_final",
+  "ruling",
+  "old.cancelled_by is null or new.cancelled_by is not distinct from old.cancelled_by",
+)
+
+// A withdrawal puts its new entry's id in a setting. What it cancels is then checked all together,
+// and this check takes the place of `verdict_is_carried_over`. A verdict that's cancelled by
+// anything else doesn't fit its item.
+pub const check_withdrawals = db.step(
+  "check_withdrawals",
+  """
+    create or replace view misjudged as
+      select item_id from fitting_verdict fitting left join ruling using (item_id, spec_id)
+      where spec_id = (select max(id) from spec) and ruling.verdict is distinct from fitting.verdict
+      union all
+      select item_id from ruling join fitting_verdict fitting using (item_id, spec_id)
+      where ruling.verdict not in ('compliant', 'noncompliant', 'cancelled')
+        and ruling.verdict <> fitting.verdict;
+
+    create function note_withdrawal() returns trigger language plpgsql as $$
+    begin
+      perform set_config('archive.withdrawal', new.id::text, true);
+      return new;
+    end $$;
+
+    create function check_withdrawal() returns trigger language plpgsql as $$
+    begin
+      perform require_rule('withdrawal_restores_limits', (
+        select (target, tolerance, peak_ceiling) = (new.target, new.tolerance, new.peak_ceiling)
+        from spec where id = new.restores));
+      perform require_rule('withdrawal_requeues_nothing', (
+        select count(*) = 0 from ruling where spec_id = new.id and was_requeued));
+      perform require_rule('awaited_is_not_cancelled', (
+        select count(*) = 0 from ruling join item on item.id = item_id
+        where verdict = 'cancelled' and cancelled_by = new.id
+          and (spec_id <= new.restores or status <> 'measured')));
+      perform require_rule('the_rest_are_cancelled', (
+        select count(*) = 0 from item
+        where status = 'queued' and not was_given_up and not exists (
+          select from ruling
+          where item_id = item.id and spec_id = new.restores and verdict = 'pending')));
+      return null;
+    end $$;
+
+    create trigger note_withdrawal before insert on spec
+      for each row when (new.restores is not null) execute function note_withdrawal();
+    create constraint trigger withdrawal_fits after insert on spec initially deferred
+      for each row when (new.restores is not null) execute function check_withdrawal();
+
+    drop trigger verdict_is_carried_over on spec;
+    create constraint trigger verdict_is_carried_over after insert on spec initially deferred
+      for each row when (new.restores is null) execute function check_carry_over();
+
+    drop trigger verdict_fits_item on ruling;
+    create constraint trigger verdict_fits_item after update on ruling initially deferred
+      for each row when (new.verdict <> old.verdict
+        and (new.cancelled_by::text = current_setting('archive.withdrawal', true)) is not true)
+      execute function check_ruling()
+    """,
+)
+
+// All that a withdrawal does to an item is to take it out of the queue, if no try has failed. And
+// it can't settle a waiting spec's verdict by the reading that was in doubt.
+pub const limit_withdrawals = db.step(
+  "limit_withdrawals",
+  """
+    create function refuse() returns trigger language plpgsql as $$
+    begin
+      perform require_rule(tg_name, false);
+      return null;
+    end $$;
+
+    create trigger failed_is_not_cancelled after update on item
+      for each row when (current_setting('archive.withdrawal', true) <> '' and not (
+        old.status = 'queued' and not old.was_given_up and new.status = 'measured'
+        and (new.loudness, new.loudness_uncertainty, new.true_peak, new.peak_uncertainty)
+          = (old.loudness, old.loudness_uncertainty, old.true_peak, old.peak_uncertainty)))
+      execute function refuse();
+
+    create trigger withdrawal_only_cancels after update on ruling
+      for each row
+      when (current_setting('archive.withdrawal', true) <> '' and new.verdict <> 'cancelled')
+      execute function refuse()
+    """,
+)

@@ -142,21 +142,23 @@ test "an item that was measured can't be queued with the key that measured it" {
   ) == broke("key_follows_tries")
 }
 
-test "an item that was given up is marked when it's queued again, and stays so" {
-  retry: List<sql.Statement> = [
+fn retry_given_up() -> List<sql.Statement> {
+  [
     """
       update item set status = 'queued', due_at = now(), times_queued = 2, was_given_up = true
       where id = 4
       """,
     "update ruling set verdict = 'pending' where item_id = 4 and spec_id = 2",
   ]
+}
 
+test "an item that was given up is marked when it's queued again, and stays so" {
   unmarked = each<sql.Statement>(
     "update item set was_given_up = false where id = 4",
     "update item set status = 'queued' where id = 3",
   )
 
-  expect outcome([unmarked], earlier: retry) == broke("retry_is_marked")
+  expect outcome([unmarked], earlier: retry_given_up()) == broke("retry_is_marked")
 }
 
 test "a change can't record an item twice, and a queued item always has a next try" {
@@ -310,4 +312,91 @@ test "a change queues an item exactly if it says that it requeued it" {
 test "a change can't leave given up what it requeued" {
   expect outcome(widen_except(4) + ["insert into ruling values (4, 3, 'given_up', true)"])
     == broke("verdict_is_carried_over")
+}
+
+// ## A withdrawal
+
+// Restores a spec, cancels these items' measurements, and gives every item the verdict that fits
+// it.
+fn withdrawal(cancelled: [Int], restores: Int = 1) -> List<sql.Statement> {
+  [
+    """
+      insert into spec (name, target, tolerance, peak_ceiling, restores)
+      select name, target, tolerance, peak_ceiling, id from spec where id = {restores}
+      """,
+    "update item set status = 'measured', due_at = null where id = any({cancelled})",
+    """
+      update ruling set verdict = 'cancelled', cancelled_by = (select max(id) from spec)
+      where item_id = any({cancelled}) and verdict in ('pending', 'failed')
+      """,
+    judge_all(),
+  ]
+}
+
+fn judge_all(was_requeued: Bool = false) -> sql.Statement {
+  """
+    insert into ruling select item_id, spec_id, verdict, {was_requeued} from fitting_verdict
+    where spec_id = (select max(id) from spec)
+    """
+}
+
+test "a withdrawal cancels exactly the measurements that haven't failed" {
+  (cancelled, expected) = each<(List<Int>, Text)>(
+    ([2], "saved"),
+    ([], broke("the_rest_are_cancelled")),
+    ([2, 3], broke("failed_is_not_cancelled")),
+    ([2, 4], broke("failed_is_not_cancelled")),
+  )
+
+  expect outcome(withdrawal(cancelled), earlier: retry_given_up()) == expected
+}
+
+test "a withdrawal can't cancel what the restored spec is waiting for" {
+  (cancelled, expected) =
+    each<(List<Int>, Text)>(([], "saved"), ([2], broke("awaited_is_not_cancelled")))
+  expect outcome(withdrawal(cancelled, restores: 2), earlier: widen_except(none)) == expected
+}
+
+test "a withdrawal restores the old limits, requeues nothing and settles nothing" {
+  (at, faulty, rule) = each<(Int, sql.Statement, Str)>(
+    (
+      0,
+      "insert into spec (name, target, tolerance, peak_ceiling, restores) values ('Old', -23, 2, -1, 1)",
+      "withdrawal_restores_limits",
+    ),
+    (
+      2,
+      "update ruling set verdict = 'compliant' where item_id = 2 and spec_id = 2",
+      "withdrawal_only_cancels",
+    ),
+    (3, judge_all(was_requeued: true), "withdrawal_requeues_nothing"),
+  )
+
+  var statements = withdrawal([2])
+  statements[at] = faulty
+  expect outcome(statements) == broke(rule)
+}
+
+test "only a withdrawal cancels" {
+  change = widen_except(2) + ["insert into ruling values (2, 3, 'compliant', false)"]
+  cancel: List<sql.Statement> = [
+    "update item set status = 'measured', due_at = null where id = 2",
+    "update ruling set verdict = 'cancelled', cancelled_by = 3 where item_id = 2 and spec_id = 2",
+  ]
+
+  (statements, rule) =
+    each((cancel, "verdict_fits_item"), (change + cancel, "verdict_is_carried_over"))
+  expect outcome(statements) == broke(rule)
+}
+
+test "what a withdrawal did is never undone" {
+  (statement, rule) = each<(sql.Statement, Str)>(
+    (
+      "update ruling set verdict = 'compliant', cancelled_by = null where verdict = 'cancelled'",
+      "cancelled_is_final",
+    ),
+    ("update spec set restores = null", "restores_is_final"),
+  )
+
+  expect outcome([statement], earlier: withdrawal([2])) == broke(rule)
 }
