@@ -35,6 +35,7 @@ Each takes a bearer token. An admin may do what an engineer may, and an engineer
 |-|-|-|
 | `POST /specs` | engineer | Puts a spec in force, and says how many items it `requeued` |
 | `POST /specs/preview` | engineer | Says what entering that spec would do, and changes nothing |
+| `POST /specs/:id/withdraw` | engineer | Withdraws the spec in force, and restores the one that it replaced |
 | `GET /specs`, `GET /specs/:id` | staff | The specs, newest first, or one with a count of each verdict |
 | `POST /items` | engineer | Adds 1 to 1,000 items, all or none. `reference` is unique, and `aired_on` is optional |
 | `GET /items?filter=…&sort=…` | staff | Searches the archive |
@@ -51,6 +52,10 @@ Levels are in LUFS and dBTP, and are stored exactly, in hundredths. One with a f
 An item that a change doesn't requeue keeps its verdict. If it's still waiting for an earlier change's measurement, both specs wait, and each judges the new reading. So they can end up differing, but only if that reading is outside the old one's uncertainty.
 
 **Previews.** A preview takes the body of `POST /specs`. It gives `requeued` and `verdicts` as they'd be just after entering the spec, `new_measurements`, which is how many of those requeued aren't in the queue already, and `would_pass`, which is how many stored readings meet its limits.
+
+**Withdrawals.** The restored spec comes into force as a new entry, with the next id and the old name and limits. The reply is that entry, with one more field, `cancelled`, which counts measurements. Every spec shows `withdrawn`, and `restores`, which is an id or null. Withdrawing a restoring entry also withdraws what it restores, and so goes one step further back. A spec that isn't in force, or has nothing to go back to, gets a 409.
+
+Each measurement in the queue is cancelled, unless the restored spec is waiting for it or a try of it has failed, even before it was given up and retried. A cancelled item keeps its reading, and has the verdict `cancelled`, for good, under every spec that was waiting for it. The new entry requeues nothing. It judges each item by its latest reading, unless its measurement is still open.
 
 **Searches.** A result is an item with its verdict under one spec. That's the spec that was in force for the search's first page, unless the filter names `spec_id` or `spec_name` anywhere. A value that's compared with one of those by `=`, `!=` or `in` has to pick out exactly one spec, or the search gets a 400 that gives the value. Several specs may have one name, and the 400 then gives their ids. That's judged at the first page, so a name that's used again later doesn't stop a report or change its spec.
 

@@ -1,10 +1,10 @@
-// Moves the whole archive from one spec to the next, in the transaction that enters the spec. So
-// nobody sees an archive that's half compared.
+// Moves the whole archive from one spec to the next, in the transaction that enters or withdraws a
+// spec. So nobody sees an archive that's half compared.
 import server/db { Tx }
 import ./access
 import ./loudness { Limits }
 import ./measuring
-import ./recheck { Item, Spec }
+import ./recheck { Item, Spec, Standing }
 
 const batch_size = 5000
 
@@ -34,10 +34,36 @@ pub fn compare_archive(edit tx: Tx, before: Limits, after: Spec) -> Int {
     requeued += carried.count(each => each.ruling.was_requeued)
   }
 
-  // Otherwise Postgres takes the new spec to have no rulings, and each search sorts all of them.
-  tx.execute("analyze ruling")
+  update_statistics(edit tx)
   requeued
 }
+
+// Gives each item its ruling under `entry`, which restores the spec `restored_id`, and returns how
+// many measurements were cancelled. Call it with the archive locked.
+pub fn restore_archive(edit tx: Tx, restored_id: Int, entry: Spec) -> Int {
+  var last_id = 0, cancelled = 0
+  loop {
+    standings = tx.all<Standing>("""
+      select item.*, (
+        select verdict from {access.rulings()} where item_id = item.id and spec_id = {restored_id}
+      ) as under_restored
+      from {access.items()} where id > {last_id} order by id limit {batch_size}
+      """)
+
+    last_id = standings.last()?.item.id else break
+    restored = standings.map(standing => standing.restore(entry))
+    _ = tx.insert_all(access.rulings(), restored.map(each => each.ruling))
+    to_cancel = restored.filter(each => each.is_cancelled).map(each => each.ruling.item_id)
+    measuring.cancel(edit tx, to_cancel, entry)
+    cancelled += to_cancel.size
+  }
+
+  update_statistics(edit tx)
+  cancelled
+}
+
+// Otherwise Postgres takes the new spec to have no rulings, and each search sorts all of them.
+fn update_statistics(edit tx: Tx) { tx.execute("analyze ruling") }
 
 // A search that's under way goes on sorting these items by what they have now.
 fn take_snapshots(edit tx: Tx, spec: Spec, ids: [Int]) {

@@ -27,6 +27,7 @@ claim never uses Db.write except [
   accounts.add_account,
   accounts.replace_token,
   specs.enter_spec,
+  specs.withdraw_spec,
   items.add_items,
   given_up.retry_one,
   given_up.retry_all,
@@ -36,6 +37,11 @@ claim never uses Db.write except [
 // A change of spec locks the archive before it compares it, and compares it only once.
 claim before changeover.compare_archive(_, _, _) inside specs.enter_spec {
   changeover.lock_archive called and not changeover.compare_archive called
+}
+
+// So does a withdrawal.
+claim before changeover.restore_archive(_, _, _) inside specs.withdraw_spec {
+  changeover.lock_archive called and not changeover.restore_archive called
 }
 
 // No route is public but the health check.

@@ -131,6 +131,10 @@ fn preview_spec(
   client.post("/specs/preview", spec_body(target, tolerance, ceiling))
 }
 
+fn withdraw(spec_id: Int, client: TestClient = admin()) -> Reply {
+  client.post("/specs/{spec_id}/withdraw", "")
+}
+
 fn reading(loudness: Str, peak: Str = "-6") -> Text {
   "\{\"loudness\":{loudness},\"loudness_uncertainty\":0.1,"
     + "\"true_peak\":{peak},\"peak_uncertainty\":0.2}"
@@ -234,7 +238,9 @@ fn set_up_people(name: Str) -> Customer {
   _ = enter_spec("-23", client: engineer, name: name)
   _ = add_items([item("{name} news", "-23.5")], engineer)
   _ = preview_spec("-24", "1", client: engineer)
+  _ = withdraw(enter_spec("-32", client: engineer, name: name).int_at("id"), engineer)
   _ = staff.get("/items?filter={`title contains "news"`.percent_encode()}&sort=-aired_on")
+  _ = staff.get("/items?after={staff.get("/items?limit=1").text_at("next")}")
   Customer {
     people: [admin(), engineer, staff],
     refused: [(staff, "POST PUT PATCH DELETE /*"), (engineer, "/accounts/*")],
@@ -981,7 +987,12 @@ test "every write outlasts the longest change, even when waiting writes have all
       () => {
         wait(2s)
         reply = patient.call(method, route.replace(":id", "2"), valid_body(route))
-        expect reply.status() is 200 | 201
+        if route == "/specs/:id/withdraw" {
+          // The writes before it have replaced spec 2.
+          expect reply.text_at("code") == "not_in_force"
+        } else {
+          expect reply.status() is 200 | 201
+        }
       },
     )
   })
@@ -1329,9 +1340,9 @@ test "staff see each spec, newest first, and how its recheck is going" {
     expect listed(sam.get("/specs"), "id") == "2 1"
     expect listed(sam.get("/specs"), "requeued") == "1 0"
     expect sam.get("/specs/2").json_at("verdicts")
-      == `{"compliant":2,"noncompliant":0,"pending":1,"failed":0,"given_up":0}`
+      == `{"compliant":2,"noncompliant":0,"pending":1,"failed":0,"given_up":0,"cancelled":0}`
     expect sam.get("/specs/1").json_at("verdicts")
-      == `{"compliant":0,"noncompliant":1,"pending":0,"failed":0,"given_up":0}`
+      == `{"compliant":0,"noncompliant":1,"pending":0,"failed":0,"given_up":0,"cancelled":0}`
     expect sam.get("/specs/3").status() == 404
     expect anonymous().get(each("/specs", "/specs/1")).status() == 401
   })
@@ -1361,7 +1372,7 @@ test "a preview changes nothing, and gives the numbers that entering the spec th
     expect previewed.status() == 200 and previewed.int_at("requeued") == 3
     expect previewed.int_at("new_measurements") == 2 and previewed.int_at("would_pass") == 1
     expect previewed.json_at("verdicts")
-      == `{"compliant":0,"noncompliant":1,"pending":3,"failed":0,"given_up":0}`
+      == `{"compliant":0,"noncompliant":1,"pending":3,"failed":0,"given_up":0,"cancelled":0}`
     wait(2s)
     expect saved_rows() == before and listed(admin().get("/specs"), "id") == "2 1"
     expect Peers.orders.map(order => order.text_at("reference")) == ["a"]
@@ -1377,7 +1388,7 @@ test "before there's a spec, a preview is all zeros" {
     previewed = preview_spec("-23", "1")
     expect previewed.int_at(each("requeued", "new_measurements", "would_pass")) == 0
     expect previewed.json_at("verdicts")
-      == `{"compliant":0,"noncompliant":0,"pending":0,"failed":0,"given_up":0}`
+      == `{"compliant":0,"noncompliant":0,"pending":0,"failed":0,"given_up":0,"cancelled":0}`
   })
 }
 
@@ -1412,6 +1423,86 @@ test "a preview that races a change sees the archive before it or after it" {
 
     expect (replies[1].int_at("requeued"), replies[1].int_at("new_measurements")) is (3, 2) | (0, 0)
     expect replies[1].json_at("verdicts") == counts_under(3)
+  })
+}
+
+// ## Withdrawals
+
+fn make_typo() {
+  tighten()
+  expect enter_typo().int_at("requeued") == 3
+}
+
+fn fields_of(reply: Reply, names: [Str]) -> Text {
+  names.map(name => reply.json_at(name)).join(" ")
+}
+
+test "a withdrawal restores the last spec, and cancels what only the mistake wanted" {
+  with_server(() => {
+    Peers.answer("a", reading("-22.6", "-3"), delay: 10s)
+    make_typo()
+    expect withdraw(3, add_account("sam", "staff")).status() == 403
+    entry = withdraw(3, add_account("eve", "engineer"))
+    expect entry.status() == 201
+    expect fields_of(entry, ["id", "name", "restores", "withdrawn", "requeued", "cancelled"])
+      == `4 "Tighter" 2 false 0 2`
+    expect entry.json_at("limits") == admin().get("/specs/2").json_at("spec.limits")
+    expect listed(admin().get("/specs"), "withdrawn") == "false true false false"
+    expect fields_of(admin().get("/specs/3"), ["spec.withdrawn", "spec.restores"]) == "true null"
+
+    expect verdicts() == "pending compliant noncompliant noncompliant"
+    expect references("was_requeued") == ""
+    expect verdicts("spec_id = 3") == "pending cancelled noncompliant cancelled"
+    expect counts_under(3)
+      == `{"compliant":0,"noncompliant":1,"pending":1,"failed":0,"given_up":0,"cancelled":2}`
+    expect come_to_be("compliant noncompliant compliant", `reference = "a" and spec_id >= 2`)
+  })
+}
+
+test "what was measured, added or failed under the mistake stays so" {
+  with_server(() => {
+    Peers.answer("b", reading("-22.2", "-3"))
+    Peers.answer("d", "", status: 500)
+    make_typo()
+    expect come_to_be("pending noncompliant noncompliant failed")
+    _ = add_items([item("e", "-23", "-3")])
+    expect withdraw(3).int_at("cancelled") == 0
+    expect verdicts() == "pending noncompliant noncompliant failed compliant"
+    expect verdicts("spec_id = 2") == "pending compliant noncompliant noncompliant"
+  })
+}
+
+test "what was given up isn't cancelled, even once a retry or a change has queued it again" {
+  with_server(() => {
+    Peers.answer("b", reading("-22.2", "-3"))
+    Peers.answer("d", "", status: 500)
+    make_typo()
+    wait_out_the_delays()
+    expect come_to_be("given_up", `reference = "d"`)
+    Peers.answers.clear()
+    (path, body, last_mistake, expected) = each<(Str, Text, Int, Str)>(
+      ("/specs/preview", spec_body("-40", "1"), 3, "given_up"),
+      ("/given-up/4/retry", "", 3, "pending"),
+      ("/specs", spec_body("-40", "1"), 4, "pending"),
+    )
+
+    expect admin().post(path, body).status() is 200 | 201
+    expect withdraw(last_mistake).int_at("cancelled") == 0
+    if last_mistake == 4 { expect withdraw(5).int_at("cancelled") == 0 }
+    expect verdicts() == "pending noncompliant noncompliant {expected}"
+  })
+}
+
+test "withdrawing a restoring entry goes a step further back, until there's no further" {
+  with_server(() => {
+    make_typo()
+    _ = withdraw(3)
+    expect fields_of(withdraw(4), ["id", "name", "restores", "cancelled"]) == `5 "R 128" 1 1`
+    expect listed(admin().get("/specs"), "withdrawn") == "false true true true false"
+    expect verdicts(`reference = "a" and spec_id >= 1`)
+      == "compliant cancelled cancelled cancelled compliant"
+    expect [5, 3, 1, 9].map(id => withdraw(id).status()) == [409, 409, 409, 404]
+    expect enter_spec("-23").int_at("id") == 6
   })
 }
 

@@ -25,6 +25,16 @@ pub fn queue(edit tx: Tx, ids: [Int]) {
     """)
 }
 
+// Takes these items out of the queue, with the readings that they have. `entry` is the
+// withdrawal's.
+pub fn cancel(edit tx: Tx, ids: [Int], entry: Spec) {
+  tx.execute("update {access.items()} set status = 'measured', due_at = null where id = any({ids})")
+  tx.execute("""
+    update {access.rulings()} set verdict = 'cancelled', cancelled_by = {entry.id}
+    where item_id = any({ids}) and verdict = 'pending'
+    """)
+}
+
 pub fn run(meter: Meter) {
   jobs_sql.run_due(
     "measurements",
@@ -76,7 +86,7 @@ fn save(edit tx: Tx, found: Progress?, answer: Answer) {
 fn update_open_rulings(edit tx: Tx, item: Item) {
   waiting = tx.all<Spec>("""
     select spec.* from {access.rulings()} join {access.specs()} on spec.id = ruling.spec_id
-    where ruling.item_id = {item.id} and ruling.verdict not in ('compliant', 'noncompliant')
+    where ruling.item_id = {item.id} and ruling.verdict in ('pending', 'failed', 'given_up')
     """)
 
   for spec in waiting {

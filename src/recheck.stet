@@ -1,5 +1,5 @@
-// The rules for an item: its verdict, and what a change of spec or a measurement does to it.
-// Nothing here reaches the database.
+// The rules for an item: its verdict, and what a change of spec, a withdrawal or a measurement does
+// to it. Nothing here reaches the database.
 import json { Json }
 import sql { Row }
 import time { Date }
@@ -11,7 +11,8 @@ import ./loudness { Limits, Reading }
 pub type Status = measured | queued | retrying | given_up
 pub Status is Row
 
-pub type Verdict = compliant | noncompliant | pending | failed | given_up
+// A spec that was waiting for a measurement which a withdrawal cancelled has `cancelled` for good.
+pub type Verdict = compliant | noncompliant | pending | failed | given_up | cancelled
 pub Verdict is Json
 pub Verdict is Row
 
@@ -21,6 +22,7 @@ pub data Item is Row { id: Int, reading: Reading, status: Status }
 pub fn Item.verdict(self, limits: Limits) -> Verdict {
   claim if @status != :measured { result != :compliant and result != :noncompliant }
   claim (result == :pending) == (@status == :queued)
+  claim (result == :failed) == (@status == :retrying)
   claim (result == :given_up) == (@status == :given_up)
   claim if @status == :measured {
     result == if limits.accepts(@reading) { Verdict.compliant } else { Verdict.noncompliant }
@@ -61,6 +63,48 @@ pub fn Item.carry_over(self, before: Limits, after: Spec) -> Carried {
   Carried {
     ruling: Ruling { item_id: @id, spec_id: after.id, verdict, was_requeued },
     needs_queuing,
+  }
+}
+
+// ## A withdrawal
+
+// `was_given_up` is whether the item had been given up when it last entered the queue.
+// `under_restored` is its verdict under the spec that's being restored, unless it was added later.
+pub data Standing is Row { item: Item, was_given_up: Bool, under_restored: Verdict? }
+
+pub data Restored { ruling: Ruling, is_cancelled: Bool }
+
+// `entry` is the new entry, which has the restored spec's limits.
+pub fn Standing.restore(self, entry: Spec) -> Restored {
+  claim result.ruling.item_id == @item.id and result.ruling.spec_id == entry.id
+  claim not result.ruling.was_requeued
+
+  // Each measurement in the queue is cancelled, unless it has failed or is still wanted.
+  claim result.is_cancelled
+    == (@item.status is :queued | :retrying
+      and not (@item.status == :retrying or @was_given_up)
+      and @under_restored != some(Verdict.pending))
+
+  claim if result.is_cancelled or @item.status == :measured {
+    result.ruling.verdict
+      == if entry.limits.accepts(@item.reading) { Verdict.compliant } else { Verdict.noncompliant }
+  } else {
+    result.ruling.verdict == @item.verdict(entry.limits)
+  }
+
+  // A recording that may be damaged is never passed, and nor is one that the restored spec doubted.
+  claim if @item.status is :retrying | :given_up
+      or @item.status == :queued and (@was_given_up or @under_restored == some(Verdict.pending)) {
+    result.ruling.verdict is :pending | :failed | :given_up
+  }
+
+  is_cancelled =
+    @item.status == :queued and not @was_given_up and @under_restored is not some(:pending)
+  next = Item { ..@item, status: if is_cancelled { :measured } else { @item.status } }
+  verdict = next.verdict(entry.limits)
+  Restored {
+    ruling: Ruling { item_id: @item.id, spec_id: entry.id, verdict, was_requeued: false },
+    is_cancelled,
   }
 }
 

@@ -43,7 +43,9 @@ fn search(_: Staff, wanted: Search, paging: owned.Wanted<200>) -> Page<Found> {
   }
 
   if has_unknown_verdict(filter) {
-    fail error.bad_request("A verdict is compliant, noncompliant, pending, failed or given_up.")
+    fail error.bad_request(
+      "A verdict is compliant, noncompliant, pending, failed, given_up or cancelled."
+    )
   }
 
   place = place_of(paging.page())

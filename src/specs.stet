@@ -1,5 +1,8 @@
-// Engineers enter delivery specs. The latest one is in force.
+// Engineers enter delivery specs, and withdraw them. The latest entry is in force. A withdrawal
+// adds an entry that `restores` an earlier one, and that's what withdraws all those between the
+// two.
 import error
+import format { Flat }
 import json { Json }
 import sql { Row }
 import server/db { Page, Tx }
@@ -17,9 +20,10 @@ pub fn add_routes(edit router: http.Router<Text>) {
   router.read("GET /specs", list_specs)
   router.read("GET /specs/:id", show_spec)
 
-  // This reads the whole archive.
+  // These read the whole archive.
   router.with(http.Options { time_limit: changeover.time_limit, cpu: 60s }, group => {
     group.change("POST /specs", enter_spec)
+    group.change("POST /specs/:id/withdraw", withdraw_spec)
   })
 }
 
@@ -27,16 +31,39 @@ pub fn in_force() -> sql.Statement<Spec> {
   "select * from {access.specs()} order by id desc limit 1"
 }
 
+// The specs that had been neither withdrawn nor restored while `last_id` was in force.
+fn standing_at(last_id: Int) -> sql.Rows<Spec> {
+  """
+    select * from {access.specs()}
+    where id <= {last_id} and not exists (
+      select from {access.specs()} later
+      where later.restores <= spec.id and spec.id < later.id and later.id <= {last_id})
+    """
+}
+
 type Name = Text where 1 <= it.char_count() <= 200
 
 pub data NewSpec is Json { name: Name, limits: Limits }
 
-data Entered is Json, Row {
+data Entered is Row {
   id: Id<Specs>,
   name: Text,
   limits: Limits,
   entered_at: Moment,
   requeued: Int,
+  withdrawn: Bool,
+  restores: Int?,
+}
+
+Entered is Json { writes_null = true }
+
+fn entries() -> sql.Rows<Entered> {
+  """
+    select *, exists (
+      select from {access.specs()} later where later.restores < spec.id and spec.id < later.id
+    ) as withdrawn
+    from {access.specs()}
+    """
 }
 
 fn enter_spec(_: Engineer, edit tx: Tx, new: NewSpec) -> Created<Entered> {
@@ -57,11 +84,41 @@ fn enter_spec(_: Engineer, edit tx: Tx, new: NewSpec) -> Created<Entered> {
     tx.execute("update {access.specs()} set requeued = {requeued} where id = {spec.id}")
   }
 
-  Created(row.required(tx.find<Entered>(access.specs(), spec.id)))
+  Created(row.required(tx.find<Entered>(entries(), spec.id)))
+}
+
+data Withdrawal is Json { entry: Flat<Entered>, cancelled: Int }
+
+fn withdraw_spec(_: Engineer, edit tx: Tx, id: Int) -> Created<Withdrawal> {
+  // Otherwise it could withdraw a spec that has just been replaced.
+  claim before in_force() { changeover.lock_archive called }
+
+  changeover.lock_archive(edit tx)
+  _ = error.found(tx.find<Spec>(access.specs(), id))
+  if tx.one<Spec>(in_force())?.id != some(id) {
+    fail error.conflict("Only the spec in force can be withdrawn.", code: "not_in_force")
+  }
+
+  // If this entry restores another, that one no longer stands, so this goes a step further back.
+  restored_id = tx.one<Int>(
+    "select id from {standing_at(id)} standing where id < {id} order by id desc limit 1"
+  ) else fail error.conflict("There's no spec to go back to.", code: "nothing_to_restore")
+
+  entry = row.required(tx.execute_one<Spec>("""
+    insert into {access.specs()} (name, target, tolerance, peak_ceiling, restores)
+    select name, target, tolerance, peak_ceiling, id from {access.specs()} where id = {restored_id}
+    returning *
+    """))
+
+  cancelled = changeover.restore_archive(edit tx, restored_id, entry)
+  Created(Withdrawal {
+    entry: Flat(row.required(tx.find<Entered>(entries(), entry.id))),
+    cancelled,
+  })
 }
 
 fn list_specs(_: Staff, paging: owned.Wanted<200>) -> Page<Entered> {
-  db.page<Entered>(access.specs(), "id desc", paging.page())
+  db.page<Entered>(entries(), "id desc", paging.page())
 }
 
 // `verdicts` says how many items have each verdict under this spec.
@@ -70,7 +127,7 @@ data Summary is Json { spec: Entered, verdicts: Map<Text, Int> }
 data Tally is Row { verdict: Verdict, items: Int }
 
 fn show_spec(_: Staff, id: Int) -> Summary {
-  spec = error.found(db.find<Entered>(access.specs(), id))
+  spec = error.found(db.find<Entered>(entries(), id))
   tallies = db.all<Tally>("""
     select verdict, count(*) as items from {access.rulings()} where spec_id = {id} group by verdict
     """)
