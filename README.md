@@ -55,7 +55,7 @@ An item that a change doesn't requeue keeps its verdict. If it's still waiting f
 
 **Withdrawals.** The restored spec comes into force as a new entry, with the next id and the old name and limits. The reply is that entry, with one more field, `cancelled`, which counts measurements. Every spec shows `withdrawn`, and `restores`, which is an id or null. Withdrawing a restoring entry also withdraws what it restores, and so goes one step further back. A spec that isn't in force, or has nothing to go back to, gets a 409.
 
-Each measurement in the queue is cancelled, unless the restored spec is waiting for it or a try of it has failed, even before it was given up and retried. A cancelled item keeps its reading, and has the verdict `cancelled`, for good, under every spec that was waiting for it. The new entry requeues nothing. It judges each item by its latest reading, unless its measurement is still open.
+Each measurement in the queue is cancelled, unless the restored spec is waiting for it or a try of it has failed, even before it was given up and retried. A cancelled item keeps its reading, and has the verdict `cancelled`, for good, under every spec that was waiting for it. A later answer to that measurement is ignored. The new entry requeues nothing. It judges each item by its latest reading, unless its measurement is still open.
 
 **Searches.** A result is an item with its verdict under one spec. That's the spec that was in force for the search's first page, unless the filter names `spec_id` or `spec_name` anywhere. A value that's compared with one of those by `=`, `!=` or `in` has to pick out exactly one spec, or the search gets a 400 that gives the value. Several specs may have one name, and the 400 then gives their ids. That's judged at the first page, so a name that's used again later doesn't stop a report or change its spec.
 
@@ -63,7 +63,7 @@ A result always shows the item's latest reading. So beware that a verdict under 
 
 A filter has `=`, `!=`, `<`, `<=`, `>`, `>=`, `in (…)`, `contains`, `and`, `or` and `not`, and a sort looks like `-aired_on,title`. The fields are `verdict`, `spec_id`, `spec_name`, `was_requeued`, `aired_on`, `measured_on`, `id`, `reference`, `title` and the four of a reading.
 
-**The meter** is sent `POST /measurements` with `{"reference": "news-0412"}`. It has to answer with a 2xx and a reading, in the form above. Anything else is a failure. Each call has an `Idempotency-Key`, and the meter may repeat its answer to one that it has seen. So after a bad status or an invalid reading, the next try has a new key. After a try that got no answer, or that a crash cut short, the next keeps the key, since the meter may have finished that work. But an item that was given up always has a new key when it's queued again.
+**The meter** is sent `POST /measurements` with `{"reference": "news-0412"}`. It has to answer with a 2xx and a reading, in the form above. Anything else is a failure. Each call has an `Idempotency-Key`, and the meter may repeat its answer to one that it has seen. So after a bad status or an invalid reading, the next try has a new key. After a try that got no answer, or that a crash cut short, the next keeps the key, since the meter may have finished that work. But an item that was given up or cancelled always has a new key when it's queued again.
 
 **Size.** With a million items on four cores, a change of spec took 28 to 35 seconds, of which the database's checks were about 7. After an outage that gave up 570,000 of them, a change that requeued those took 80 seconds, and a retry of them all up to 103. A search of the spec in force took up to about a second, and one of seven specs up to 5. If a report is sorted by a reading, `measured_on` or `verdict`, and a change of spec comes between its pages, each later page takes up to 2. During a change, searches go on, and other writes wait for up to 30 minutes, which is as long as a change may take. If it takes over five, a program whose answer was waiting to be saved may be asked for again.
 

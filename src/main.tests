@@ -1493,6 +1493,61 @@ test "what was given up isn't cancelled, even once a retry or a change has queue
   })
 }
 
+fn keys_for(reference: Str) -> List<Text> {
+  Peers.orders.filter(order => order.text_at("reference") == reference).map(key_of)
+}
+
+test "an answer to a cancelled measurement is ignored, good or bad" {
+  with_server(() => {
+    Peers.answer("b", reading("-24", "-3"), status: each(200, 500), delay: 10s)
+    make_typo()
+    wait(2s)
+    _ = withdraw(3)
+    before = saved_rows()
+    since = checkpoint()
+    wait(2m)
+    expect saved_rows() == before and tries_of("b") == 1 and not since.was_logged("rule")
+  })
+}
+
+test "it's ignored even if the item has been queued again, and the next try has a new key" {
+  with_server(() => {
+    Peers.answer("b", reading("-24", "-3"), status: each(200, 500), delay: 10s)
+    make_typo()
+    wait(2s)
+    _ = withdraw(3)
+    Peers.answer("b", reading("-23.1", "-3"), delay: 10s)
+    expect enter_spec("-24", "0.5").int_at("requeued") == 2
+    expect references("was_requeued") == "a b"
+
+    wait(10s)
+    expect verdicts(`reference = "b" and loudness = -23`) == "pending"
+    expect keys_for("b") is [first, second] and first != second
+    expect come_to_be("cancelled compliant noncompliant", `reference = "b" and spec_id >= 3`)
+    expect references("loudness = -23.1") == "b"
+  })
+}
+
+test "an answer that arrives with the withdrawal is either saved or cancelled, and never both" {
+  with_server(() => {
+    status = each(200, 500)
+    Peers.answer("b", reading("-22.2", "-3"), status: status, delay: 2s)
+    make_typo()
+    expect becomes_true(5s, () => tries_of("b") == 1)
+    asked =
+      Peers.orders.first_where(order => order.text_at("reference") == "b") else panic("it was")
+    cancelled = simulate(only: [], () => {
+      wait(asked.at + 2s - Clock.now())
+      withdraw(3).int_at("cancelled")
+    })
+
+    wait(5s)
+    saved = if status == 200 { "noncompliant noncompliant" } else { "failed failed" }
+    expect verdicts(`reference = "b" and spec_id >= 3`)
+      == if cancelled == 2 { "cancelled compliant" } else { saved }
+  })
+}
+
 test "withdrawing a restoring entry goes a step further back, until there's no further" {
   with_server(() => {
     make_typo()

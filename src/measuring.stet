@@ -35,6 +35,8 @@ pub fn cancel(edit tx: Tx, ids: [Int], entry: Spec) {
     """)
 }
 
+data Outcome { key_number: Int, answer: Answer }
+
 pub fn run(meter: Meter) {
   jobs_sql.run_due(
     "measurements",
@@ -42,7 +44,10 @@ pub fn run(meter: Meter) {
     "due_at",
     once_per: "times_queued",
     begin,
-    job => meter.measure(job.value, job.idempotency_key),
+    job => Outcome {
+      key_number: job.value.key_number,
+      answer: meter.measure(job.value.reference, job.idempotency_key),
+    },
     save,
     jobs.Options {
       max_concurrent: meter.slots,
@@ -56,21 +61,29 @@ pub fn run(meter: Meter) {
 }
 
 // A try that this server's own crash cut short is made again, and isn't held against the item.
-fn begin(edit _: Tx, due: Progress, _was_cut_short: Bool) -> Text? { copy due.reference }
+fn begin(edit _: Tx, due: Progress, _was_cut_short: Bool) -> Progress? { copy due }
 
-fn save(edit tx: Tx, found: Progress?, answer: Answer) {
+fn save(edit tx: Tx, found: Progress?, outcome: Outcome) {
   // The database can't tell whether the meter really answered, so that's proved here.
   claim before Tx.save<access.Items, sql.Everyone, Progress>(_, _, _, saved) {
-    match answer {
+    match outcome.answer {
       :measured(reading) => saved.item.status == :measured and saved.item.reading == reading
       :failed(_) => saved.item.status is :retrying | :given_up
     }
   }
 
-  claim if succeeds { Tx.save called }
+  // It's saved unless the item has left the queue or has another key, and then nothing is written.
+  claim if found is some(now)
+      and now.item.status is :queued | :retrying
+      and now.key_number == outcome.key_number {
+    fails or Tx.save called
+  } else {
+    Tx.save never called and update_open_rulings never called
+  }
 
   before = found else panic("items are never deleted")
-  after = match answer {
+  if not before.awaits(outcome.key_number) { return }
+  after = match outcome.answer {
     :measured(reading) => before.after_reading(reading, Clock.now())
     :failed(failure) => before.after_failure(failure, Clock.now())
   }

@@ -153,6 +153,12 @@ pub data Progress {
 // The column keeps the name that earlier builds know it by.
 pub Progress is Row { key_number as "times_queued" }
 
+// Whether an answer to this key is still wanted. It isn't if a withdrawal has cancelled that
+// measurement: the item has then left the queue, or come back with a new key.
+pub fn Progress.awaits(self, key_number: Int) -> Bool {
+  @item.status is :queued | :retrying and @key_number == key_number
+}
+
 pub fn Progress.after_reading(self, reading: Reading, now: Moment) -> Progress {
   claim result.item == Item { id: @item.id, reading, status: :measured } and result.due_at is none
 
