@@ -1561,6 +1561,59 @@ test "withdrawing a restoring entry goes a step further back, until there's no f
   })
 }
 
+test "a report keeps its spec and its order across a withdrawal, whether or not it names the spec" {
+  with_server(() => {
+    make_typo()
+    filter = each("", "spec_id = 3", `spec_name = "House"`)
+    first = find(filter, "&sort=verdict&limit=2")
+    expect listed(first, "reference") == "c a"
+    _ = withdraw(3)
+    second = find(filter, "&sort=verdict&limit=2&after={first.text_at("next")}")
+    expect rulings_on(second) == ["b 3 cancelled", "d 3 cancelled"] and next_of(second) is none
+  })
+}
+
+test "that holds for a sort by any field, even if what was cancelled is then measured" {
+  set_time_limit(5m)
+  sort = "&sort={each("", "-")}{each(fields)}"
+  with_server(() => {
+    tighten()
+    Peers.answer("b", reading("-24"), delay: 10s)
+    _ = enter_typo()
+    whole = listed(find("", sort), "id")
+    var page = find("", "{sort}&limit=1"), ids = listed(page, "id")
+    for step in 0..3 {
+      match step {
+        0 => { expect withdraw(3).int_at("cancelled") == 2 }
+        1 => { expect withdraw(4).int_at("cancelled") == 1 }
+        else => {
+          Peers.answer("b", reading("-40", "-9"))
+          _ = enter_typo()
+          expect come_to_be("noncompliant", `reference = "b"`)
+        }
+      }
+
+      page = find("", "{sort}&limit=1&after={page.text_at("next")}")
+      expect listed(page, "spec_id") == "3"
+      ids += " {listed(page, "id")}"
+    }
+
+    expect ids == whole and next_of(page) is none
+  })
+}
+
+test "a report sorts by the cancellations before its first page, and not by those after" {
+  with_server(() => {
+    make_typo()
+    _ = withdraw(3)
+    first = find("spec_id = 3", "&sort=verdict&limit=1")
+    _ = withdraw(4)
+    rest = find("spec_id = 3", "&sort=verdict&after={first.text_at("next")}")
+    expect rulings_on(first) + rulings_on(rest)
+      == ["b 3 cancelled", "d 3 cancelled", "c 3 noncompliant", "a 3 cancelled"]
+  })
+}
+
 // ## Query parameters
 
 test "a parameter that a route doesn't take is refused by name, but not to a stranger" {

@@ -52,10 +52,11 @@ fn search(_: Staff, wanted: Search, paging: owned.Wanted<200>) -> Page<Found> {
   if paths.any(path => path is ["spec_id"] | ["spec_name"]) {
     if place.page.after is none { spec_mentions.require_clear(filter, place.spec_id) }
     filter = spec_mentions.without_namesakes(filter, place.spec_id)
+    sort = sort.map(key => held_steady(key, ["verdict"]))
   } else {
     // Otherwise an old spec's verdict could be taken for today's.
     filter = :all_of([filter, filters.compare("spec_id", :equal, :int(place.spec_id))])
-    sort = sort.map(held_steady)
+    sort = sort.map(key => held_steady(key, moving_fields))
   }
 
   if place.is_current() {
@@ -109,7 +110,8 @@ fn Place.is_current(self) -> Bool { @spec_id == id_in_force() }
 fn id_in_force() -> Int { db.one<Spec>(specs.in_force())?.id else 0 }
 
 // A later spec can have a program measured again, which would move it among a search's pages. So
-// it's sorted by what it had before that spec queued it. Clients can't name these fields.
+// it's sorted by what it had before that spec queued it. Likewise, one that a later withdrawal
+// cancelled is sorted as pending. Clients can't name these fields.
 data Steady is Row {
   steady_measured_on: Date,
   steady_loudness: Level,
@@ -125,10 +127,10 @@ const moving_fields: List<Text> = [
   "measured_on", "loudness", "loudness_uncertainty", "true_peak", "peak_uncertainty", "verdict",
 ]
 
-fn held_steady(key: Sort) -> Sort {
+fn held_steady(key: Sort, fields: [Text]) -> Sort {
   Sort {
     ..key,
-    path: key.path.map(name => if moving_fields.has(name) { "steady_{name}" } else { copy name }),
+    path: key.path.map(name => if fields.has(name) { "steady_{name}" } else { copy name }),
   }
 }
 
@@ -136,7 +138,7 @@ fn held_steady(key: Sort) -> Sort {
 
 data Searchable is Row { found: Found, steady: Steady }
 
-// The steady columns are only right for the rulings under `spec_id`.
+// The steady columns are as of the time when `spec_id` was in force.
 fn searchable(spec_id: Int, is_current: Bool) -> db_query.Table {
   rows: sql.Rows<Searchable> = """
     select item.*, ruling.spec_id, spec.name as spec_name, ruling.verdict, ruling.was_requeued,
@@ -145,7 +147,11 @@ fn searchable(spec_id: Int, is_current: Bool) -> db_query.Table {
       coalesce(was.loudness_uncertainty, item.loudness_uncertainty) as steady_loudness_uncertainty,
       coalesce(was.true_peak, item.true_peak) as steady_true_peak,
       coalesce(was.peak_uncertainty, item.peak_uncertainty) as steady_peak_uncertainty,
-      case when was.status = 'given_up' then 'given_up' else ruling.verdict end as steady_verdict
+      case
+        when ruling.cancelled_by > {spec_id} then 'pending'
+        when was.status = 'given_up' and ruling.spec_id = {spec_id} then 'given_up'
+        else ruling.verdict
+      end as steady_verdict
     from {access.rulings()}
     join {access.items()} on item.id = ruling.item_id
     join {access.specs()} on spec.id = ruling.spec_id
