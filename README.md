@@ -57,7 +57,7 @@ An item that a change doesn't requeue keeps its verdict. If it's still waiting f
 
 Each measurement in the queue is cancelled, unless the restored spec is waiting for it or a try of it has failed, even before it was given up and retried. A cancelled item keeps its reading, and has the verdict `cancelled`, for good, under every spec that was waiting for it. A later answer to that measurement is ignored. The new entry requeues nothing. It judges each item by its latest reading, unless its measurement is still open.
 
-**Searches.** A result is an item with its verdict under one spec. That's the spec that was in force for the search's first page, unless the filter names `spec_id` or `spec_name` anywhere. A value that's compared with one of those by `=`, `!=` or `in` has to pick out exactly one spec, or the search gets a 400 that gives the value. Several specs may have one name, and the 400 then gives their ids. That's judged at the first page, so a name that's used again later doesn't stop a report or change its spec.
+**Searches.** A result is an item with its verdict under one spec. That's the spec that was in force for the search's first page, unless the filter names `spec_id` or `spec_name` anywhere. A value that's compared with one of those by `=`, `!=` or `in` has to pick out exactly one spec, or the search gets a 400 that gives the value. Several specs may have one name, and the 400 then gives their ids. But a search by a name leaves out the specs of that name that have been withdrawn or restored, and doesn't count them. Search for those by id. All that is judged at the first page, so a withdrawal, or a name that's used again later, doesn't stop a report or change its spec.
 
 A result always shows the item's latest reading. So beware that a verdict under an old spec may have come from an earlier reading, and the one beside it may contradict it.
 

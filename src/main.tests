@@ -1614,6 +1614,38 @@ test "a report sorts by the cancellations before its first page, and not by thos
   })
 }
 
+test "a mistake doesn't spoil a name, and can still be searched by its id" {
+  with_server(() => {
+    make_typo()
+    _ = withdraw(3)
+    for filter in [
+      `spec_name = "House"`,
+      `spec_name != "House"`,
+      `spec_name in ("House", "R 128")`,
+    ] {
+      refused = find(filter)
+      expect refused.status() == 400 and refused.text_at("error").contains("withdrawn specs: 3")
+    }
+
+    expect listed(find(`spec_name = "Tighter"`), "spec_id") == "4 4 4 4"
+    expect listed(find(`spec_name != "Tighter" and id = 1`), "spec_id") == "1 3"
+    expect references(`spec_id = 3 and verdict = "cancelled"`) == "b d"
+    expect enter_spec("-23", "0.5").int_at("requeued") == 0
+    expect listed(find(`spec_name = "House"`), "spec_id") == "5 5 5 5"
+    expect listed(find(`spec_name = "House" or spec_id = 3`), "spec_id") == "5 5 5 5"
+  })
+}
+
+test "a report by name stays with a spec that's restored between its pages" {
+  with_server(() => {
+    make_typo()
+    first = find(`spec_name = "Tighter"`, "&limit=2")
+    _ = withdraw(3)
+    second = find(`spec_name = "Tighter"`, "&after={first.text_at("next")}")
+    expect listed(first, "spec_id") == "2 2" and listed(second, "spec_id") == "2 2"
+  })
+}
+
 // ## Query parameters
 
 test "a parameter that a route doesn't take is refused by name, but not to a stranger" {

@@ -32,7 +32,7 @@ pub fn in_force() -> sql.Statement<Spec> {
 }
 
 // The specs that had been neither withdrawn nor restored while `last_id` was in force.
-fn standing_at(last_id: Int) -> sql.Rows<Spec> {
+pub fn standing_at(last_id: Int) -> sql.Rows<Spec> {
   """
     select * from {access.specs()}
     where id <= {last_id} and not exists (
