@@ -1646,6 +1646,71 @@ test "a report by name stays with a spec that's restored between its pages" {
   })
 }
 
+test "of two withdrawals and a change that arrive together, one withdrawal at most is made" {
+  with_server(() => {
+    make_typo()
+    replies = simulate(only: [], () => tasks.map_index(4, at => match at {
+      0 => enter_spec("-32", "0.5")
+      1 => add_items([item("e", "-32", "-3")])
+      else => withdraw(3)
+    }))
+
+    expect replies[0].status() == 201 and replies[1].status() == 201
+    statuses = [replies[2].status(), replies[3].status()].sorted()
+    if replies[0].int_at("id") == 4 {
+      expect statuses == [409, 409] and references(`spec_id = 3 and verdict = "cancelled"`) == ""
+    } else {
+      expect statuses == [201, 409] and references(`spec_id = 3 and verdict = "cancelled"`) == "b d"
+    }
+
+    expect verdicts("id <= 4") == "pending pending noncompliant pending"
+    expect references("id > 4") == "e"
+  })
+}
+
+test "a withdrawal waits for a long change" {
+  with_server(() => {
+    make_typo()
+    began = Clock.now()
+    _ = tasks.all(
+      () => with_archive_locked(() => wait(36s)),
+      () => {
+        wait(1s)
+        expect withdraw(3).int_at("cancelled") == 2 and Clock.now() >= began + 36s
+      },
+    )
+  })
+}
+
+test "whatever fails, a withdrawal happens whole or not at all, and once if it's sent again" {
+  set_time_limit(5m)
+  with_server(() => {
+    make_typo()
+    client = admin().with_header("idempotency-key", "k")
+    _ = simulate(() => withdraw(3, client))
+    expect becomes_true(2m, () => admin().get("/specs").end is :status(200))
+    shown = rulings_on(find("spec_id >= 3 and id > 1"))
+    whole: List<Text> = if shown.has("c 4 noncompliant") {
+      [
+        "b 3 cancelled", "b 4 compliant", "c 3 noncompliant", "c 4 noncompliant", "d 3 cancelled",
+        "d 4 noncompliant",
+      ]
+    } else {
+      ["b 3 pending", "c 3 noncompliant", "d 3 pending"]
+    }
+
+    // A fault may have failed a try at the meter first, and that measurement goes on.
+    failed = shown.filter(line => line.ends_with(" 3 failed")).map(line => copy line[..1])
+    expect shown
+      == whole.map(line => if failed.has(line[..1]) { "{line[..3]} failed" } else { copy line })
+
+    expect becomes_true(2m, () => withdraw(3, client).end is :status(201))
+    cancelled = find(`spec_id = 3 and verdict = "cancelled"`).int_at("items.size")
+    expect fields_of(withdraw(3, client), ["id", "cancelled"]) == "4 {cancelled}"
+    expect enter_spec("-23").int_at("id") == 5
+  })
+}
+
 // ## Query parameters
 
 test "a parameter that a route doesn't take is refused by name, but not to a stranger" {
@@ -1728,6 +1793,7 @@ type Slot = Int where 0 <= it <= 3  // The server asks for four measurements at 
 
 type Action =
   | enter(Band)
+  | withdraw
   | add(Sound)
   | measure([Sound?; 4])  // The meter's answer to each program, or none for a failure.
   | outage
@@ -1739,13 +1805,36 @@ type Actions = List<Action> where it.size <= 10
 fn enter_both(edit archive: Archive, band: Band) {
   (target, tolerance) = (in_units(band.target), in_units(band.tolerance))
   previewed = preview_spec(target, tolerance, in_units(band.ceiling))
-  entered = enter_spec(target, tolerance, in_units(band.ceiling))
+  entered = enter_spec(target, tolerance, in_units(band.ceiling), name: band.name)
   queued_before = archive.queue_size()
   expect entered.int_at("requeued") == archive.enter(band)
   expect previewed.int_at("requeued") == entered.int_at("requeued")
   expect previewed.json_at("verdicts") == counts_under(entered.int_at("id"))
   expect previewed.int_at("new_measurements") == archive.queue_size() - queued_before
   expect previewed.int_at("would_pass") == archive.count_passing(band)
+}
+
+fn withdraw_both(edit archive: Archive) {
+  reply = withdraw(archive.id_in_force())
+  if archive.withdraw() is some(cancelled) {
+    expect reply.int_at("cancelled") == cancelled and reply.int_at("id") == archive.id_in_force()
+  } else {
+    expect reply.status() == 409
+  }
+
+  page = admin().get("/specs")
+  expect archive.history() == List.filled_by(page.int_at("items.size"), at => {
+    fields_of(page, ["items.{at}.withdrawn", "items.{at}.restores"])
+  })
+
+  for band in Band.all {
+    named = find("spec_name = '{band.name}'")
+    if archive.standing_ids(band) is [id] {
+      expect named.body == find("spec_id = {id}").body
+    } else {
+      expect named.status() == 400
+    }
+  }
 }
 
 fn add_both(edit archive: Archive, sound: Sound) {
@@ -1788,6 +1877,7 @@ fn results() -> List<Text> {
 fn play(edit archive: Archive, action: Action) {
   match action {
     :enter(band) => enter_both(edit archive, band)
+    :withdraw => withdraw_both(edit archive)
     :add(sound) => if archive.size() < 4 { add_both(edit archive, sound) }
     :measure(answers) => measure_both(edit archive, answers)
     :outage => for _ in 0..6 { measure_both(edit archive, [none; 4]) }
@@ -1805,11 +1895,31 @@ fn play(edit archive: Archive, action: Action) {
   expect listed(admin().get("/given-up"), "id") == archive.given_up_ids().join(" ")
 }
 
-test "the server agrees with a plain model, whatever happens in whatever order" (actions: Actions) {
-  set_time_limit(5m)
+fn play_all(actions: [Action]) {
   with_server(() => {
     var archive = Archive()
     opening: [Action] = [:enter(:house), :add(:loud), :add(:soft), :add(:faint), :enter(:quiet)]
     for action in opening + actions { play(edit archive, action) }
   })
+}
+
+test "the server agrees with a plain model, whatever happens in whatever order" (actions: Actions) {
+  set_time_limit(5m)
+  play_all(actions)
+}
+
+// Drawn actions seldom withdraw an entry that restores one which restores another.
+test "it agrees when a spec is restored twice, whatever happened under the mistakes" {
+  set_time_limit(5m)
+  meanwhile = each<List<Action>>(
+    [],
+    [:add(:near_edge)],
+    [:measure([Sound.faint, none, Sound.loud, none])],
+    [:outage, :retry(2)],
+    [:outage, :enter(:house), :withdraw],
+    [:outage, :retry_all, :measure([Sound.soft; 4])],
+  )
+
+  again: List<Action> = [:withdraw, :enter(:wide), :withdraw, :withdraw, :withdraw]
+  play_all([Action.enter(:wide)] + meanwhile + again)
 }

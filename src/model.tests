@@ -1,5 +1,5 @@
-// A plain model of the archive, written from SPEC.md and NOTES.md, for src/main.tests to compare
-// the server with. It shares no code with the server. Every level is in hundredths.
+// A plain model of the archive, written from SPEC.md, NOTES.md and the tickets, for src/main.tests
+// to compare the server with. It shares no code with the server. Every level is in hundredths.
 
 // Few enough that their edges often meet.
 pub table Band | target: Int | tolerance: Int | ceiling: Int {
@@ -39,8 +39,9 @@ fn Sound.could_flip(self, before: Band, after: Band) -> Bool {
 // A row with no `settled` verdict waits for its program's measurement.
 data Row { spec: Int, was_requeued: Bool, settled: Text? }
 
-// `failures` is none unless it's waiting for a measurement.
-data Program { sound: Sound, failures: Int? = none, rows: List<Row> }
+// `failures` is none unless it's waiting for a measurement. A retry clears those, but `has_failed`
+// lasts until a reading comes.
+data Program { sound: Sound, failures: Int? = none, has_failed: Bool = false, rows: List<Row> }
 
 fn Program.is_given_up(self) -> Bool { @failures == 6 }
 
@@ -48,15 +49,18 @@ fn Program.open_verdict(self) -> Text {
   if @failures == 0 { "pending" } else if @is_given_up() { "given_up" } else { "failed" }
 }
 
+// `replaced` and `restores` are positions among the entries.
+data Entry { band: Band, replaced: Int?, restores: Int? = none, is_withdrawn: Bool = false }
+
 // A spec's id, like a program's, is its position plus one.
-pub type Archive { specs: List<Band> = [], programs: List<Program> = [] }
+pub type Archive { specs: List<Entry> = [], programs: List<Program> = [] }
 
 pub fn Archive.new() -> Archive { Archive {} }
 pub fn Archive.size(self) -> Int { @programs.size }
 
 pub fn Archive.add(edit self, sound: Sound) {
   spec = @specs.size - 1
-  row = Row { spec, was_requeued: false, settled: @specs[spec].verdict(sound) }
+  row = Row { spec, was_requeued: false, settled: @specs[spec].band.verdict(sound) }
   @programs.push(Program { sound, rows: [row] })
 }
 
@@ -65,7 +69,7 @@ pub fn Archive.enter(edit self, band: Band) -> Int {
   var requeued = 0
   for edit program in @programs {
     last = program.rows[program.rows.size - 1]
-    was_requeued = program.sound.could_flip(@specs[last.spec], band)
+    was_requeued = program.sound.could_flip(@specs[last.spec].band, band)
     settled = if was_requeued { none } else { copy last.settled }
     program.rows.push(Row { spec: @specs.size, was_requeued, settled })
     if was_requeued {
@@ -74,8 +78,59 @@ pub fn Archive.enter(edit self, band: Band) -> Int {
     }
   }
 
-  @specs.push(band)
+  @specs.push(Entry { band, replaced: if @specs.is_empty() { none } else { @specs.size - 1 } })
   requeued
+}
+
+pub fn Archive.id_in_force(self) -> Int { @specs.size }
+
+// Withdraws the spec in force. Returns how many it cancelled, or none if there's no going back.
+pub fn Archive.withdraw(edit self) -> Int? {
+  var last = @specs.size - 1, withdrawn: List<Int> = [last]
+  while @specs[last].restores is some(earlier) {
+    withdrawn.push(earlier)
+    last = earlier
+  }
+
+  restored = try @specs[last].replaced
+  for at in withdrawn { @specs[at].is_withdrawn = true }
+  band = @specs[restored].band
+  var cancelled = 0
+  for edit program in @programs {
+    is_awaited = program.rows.any(row => row.spec == restored and row.settled is none)
+    if program.failures is not none and not program.has_failed and not is_awaited {
+      cancelled += 1
+      program.failures = none
+      for edit row in program.rows {
+        if row.settled is none { row.settled = "cancelled" }
+      }
+    }
+
+    settled = if program.failures is none { some(band.verdict(program.sound)) } else { none }
+    program.rows.push(Row { spec: @specs.size, was_requeued: false, settled })
+  }
+
+  @specs.push(Entry { band, replaced: @specs.size - 1, restores: restored })
+  cancelled
+}
+
+// For each spec, newest first, whether it's withdrawn and what it restores.
+pub fn Archive.history(self) -> List<Text> {
+  @specs.reversed().map(entry => match entry.restores {
+    some(at) => "{entry.is_withdrawn} {at + 1}"
+    none => "{entry.is_withdrawn} null"
+  })
+}
+
+// The ids of the specs with these limits that have been neither withdrawn nor restored.
+pub fn Archive.standing_ids(self, band: Band) -> List<Int> {
+  var ids = List<Int>()
+  for at, entry in @specs {
+    is_restored = @specs.any(later => later.restores == at)
+    if entry.band == band and not entry.is_withdrawn and not is_restored { ids.push(at + 1) }
+  }
+
+  ids
 }
 
 pub fn Archive.queue_size(self) -> Int {
@@ -102,11 +157,13 @@ pub fn Archive.measure(edit self, at: Int, answer: Sound?) -> Bool {
   if answer is some(sound) {
     program.sound = sound
     program.failures = none
+    program.has_failed = false
     for edit row in program.rows {
-      if row.settled is none { row.settled = @specs[row.spec].verdict(sound) }
+      if row.settled is none { row.settled = @specs[row.spec].band.verdict(sound) }
     }
   } else {
     program.failures = failures + 1
+    program.has_failed = true
   }
 
   true

@@ -104,9 +104,11 @@ fn withdraw_spec(_: Engineer, edit tx: Tx, id: Int) -> Created<Withdrawal> {
     "select id from {standing_at(id)} standing where id < {id} order by id desc limit 1"
   ) else fail error.conflict("There's no spec to go back to.", code: "nothing_to_restore")
 
+  // It takes the next id, even if a change that was rolled back has drawn that from the sequence.
   entry = row.required(tx.execute_one<Spec>("""
-    insert into {access.specs()} (name, target, tolerance, peak_ceiling, restores)
-    select name, target, tolerance, peak_ceiling, id from {access.specs()} where id = {restored_id}
+    insert into {access.specs()} (id, name, target, tolerance, peak_ceiling, restores)
+    select setval('spec_id_seq', {id + 1}), name, target, tolerance, peak_ceiling, id
+    from {access.specs()} where id = {restored_id}
     returning *
     """))
 
