@@ -47,13 +47,22 @@ def in_units(numbers):
 
 
 orders = []
+held = []  # Calls that come while `is_open` is clear. They wait for it, and then get a wild reading.
+is_open = threading.Event()
+is_open.set()
 
 
 class Meter(http.server.BaseHTTPRequestHandler):
     def do_POST(self):
         reference = json.loads(self.rfile.read(int(self.headers["content-length"])))["reference"]
-        orders.append(reference)
-        body = json.dumps(in_units(remeasured(reference))).encode()
+        if is_open.is_set():
+            orders.append(reference)
+            reading = remeasured(reference)
+        else:
+            held.append(reference)
+            is_open.wait()
+            reading = Reading(0, 0, 0, 0)
+        body = json.dumps(in_units(reading)).encode()
         self.send_response(200)
         self.send_header("content-length", str(len(body)))
         self.end_headers()
@@ -154,6 +163,30 @@ def check_report_across(new):
     assert [shown for shown, _ in pages(before[0][1], copy=1)] == [shown for shown, _ in before[1:]]
 
 
+def check_mistake(old, typo):
+    """A typo is previewed and entered. The other copy withdraws it while both wait for the meter."""
+    measured = set(orders)
+    latest = {reference: remeasured(reference) if reference in measured else reading
+              for reference, reading in stored.items()}
+    expected = {reference for reference, reading in latest.items() if could_flip(reading, old, typo)}
+    preview = call("/specs/preview", {"name": "House", "limits": in_units(typo)})
+    assert preview["requeued"] == preview["new_measurements"] == len(expected) > 0
+    assert preview["would_pass"] == sum(verdict(typo, reading) == "compliant" for reading in latest.values())
+
+    is_open.clear()
+    spec = enter_spec(typo)
+    assert call(f"/specs/{spec['id']}")["verdicts"] == preview["verdicts"]
+    wait_until(lambda: len(held) == 8, 60)
+    entry = call(f"/specs/{spec['id']}/withdraw", {}, copy=1)
+    assert (entry["id"], entry["restores"], entry["cancelled"]) == (spec["id"] + 1, spec["id"] - 1, len(expected))
+    is_open.set()
+    time.sleep(2)
+    assert set(orders) == measured and len(held) == 8, "nothing more is measured"
+    assert search(f"spec_id = {spec['id']} and verdict = 'cancelled'").keys() == expected
+    assert search("loudness = 0") == {}
+    check_verdicts(entry, old)
+
+
 def main():
     house = Limits(-2300, 100, -100)
     enter_spec(house)
@@ -169,6 +202,7 @@ def main():
     check_one_change(house, Limits(-2305, 100, -110))
     check_busy_changes(Limits(-2305, 115, -110), Limits(-2300, 115, -105))
     check_report_across(Limits(-2320, 115, -105))
+    check_mistake(Limits(-2320, 115, -105), Limits(-2650, 50, -105))
 
 
 def run(story, meter_handler=Meter):
