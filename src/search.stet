@@ -49,7 +49,8 @@ fn search(_: Staff, wanted: Search, paging: owned.Wanted<200>) -> Page<Found> {
   }
 
   place = place_of(paging.page())
-  if paths.any(path => path is ["spec_id"] | ["spec_name"]) {
+  names_spec = paths.any(path => path is ["spec_id"] | ["spec_name"])
+  if names_spec {
     if place.page.after is none { spec_mentions.require_clear(filter, place.spec_id) }
     filter = spec_mentions.without_namesakes(filter, place.spec_id)
     sort = sort.map(key => held_steady(key, ["verdict"]))
@@ -59,16 +60,16 @@ fn search(_: Staff, wanted: Search, paging: owned.Wanted<200>) -> Page<Found> {
     sort = sort.map(key => held_steady(key, moving_fields))
   }
 
-  if place.is_current() {
-    page = read_page(filter, sort, place, is_current: true)
-    if place.is_current() { return page }  // Otherwise the spec changed as it was read.
+  if place.is_current(names_spec) {
+    page = read_page(filter, sort, place, :latest)
+    if place.is_current(names_spec) { return page }  // Otherwise the spec changed as it was read.
   }
 
-  read_page(filter, sort, place, is_current: false)
+  read_page(filter, sort, place, if names_spec { :before_withdrawals } else { :before_changes })
 }
 
-fn read_page(filter: Filter, sort: [Sort], place: Place, is_current: Bool) -> Page<Found> {
-  query = db_query.build("items", filter, sort, _ => searchable(place.spec_id, is_current))
+fn read_page(filter: Filter, sort: [Sort], place: Place, sorted_by: SortedVerdict) -> Page<Found> {
+  query = db_query.build("items", filter, sort, _ => searchable(place.spec_id, sorted_by))
   page = query.page<Found>(place.page)
   Page { items: page.items, next: page.next.map(rest => "{place.spec_id}.{rest}") }
 }
@@ -104,7 +105,14 @@ fn place_of(wanted: db.PageRequest) -> Place {
   fail error.bad_request("after has to be the value of next from an earlier page")
 }
 
-fn Place.is_current(self) -> Bool { @spec_id == id_in_force() }
+// Whether nothing has happened since the first page that the sort has to allow for. A search that
+// names a spec only allows for withdrawals.
+fn Place.is_current(self, names_spec: Bool) -> Bool {
+  if not names_spec { return @spec_id == id_in_force() }
+  db.one<Int>(
+    "select id from {access.specs()} where id > {@spec_id} and restores is not null limit 1"
+  ) is none
+}
 
 // No spec has the id 0, and until there's a spec the archive is empty.
 fn id_in_force() -> Int { db.one<Spec>(specs.in_force())?.id else 0 }
@@ -119,7 +127,11 @@ data Steady is Row {
   steady_true_peak: Level,
   steady_peak_uncertainty: Margin,
   steady_verdict: Verdict,
+  uncancelled_verdict: Verdict,
 }
+
+// They're all the same for a search that's current, and the latest has an index.
+type SortedVerdict = latest | before_withdrawals | before_changes
 
 fn is_steady(path: [Text]) -> Bool { path.any(name => name.starts_with("steady_")) }
 
@@ -138,8 +150,8 @@ fn held_steady(key: Sort, fields: [Text]) -> Sort {
 
 data Searchable is Row { found: Found, steady: Steady }
 
-// The steady columns are as of the time when `spec_id` was in force.
-fn searchable(spec_id: Int, is_current: Bool) -> db_query.Table {
+// The steady columns are only right for the rulings under `spec_id`.
+fn searchable(spec_id: Int, sorted_by: SortedVerdict) -> db_query.Table {
   rows: sql.Rows<Searchable> = """
     select item.*, ruling.spec_id, spec.name as spec_name, ruling.verdict, ruling.was_requeued,
       coalesce(was.measured_on, item.measured_on) as steady_measured_on,
@@ -149,9 +161,11 @@ fn searchable(spec_id: Int, is_current: Bool) -> db_query.Table {
       coalesce(was.peak_uncertainty, item.peak_uncertainty) as steady_peak_uncertainty,
       case
         when ruling.cancelled_by > {spec_id} then 'pending'
-        when was.status = 'given_up' and ruling.spec_id = {spec_id} then 'given_up'
+        when was.status = 'given_up' then 'given_up'
         else ruling.verdict
-      end as steady_verdict
+      end as steady_verdict,
+      case when ruling.cancelled_by > {spec_id} then 'pending' else ruling.verdict end
+        as uncancelled_verdict
     from {access.rulings()}
     join {access.items()} on item.id = ruling.item_id
     join {access.specs()} on spec.id = ruling.spec_id
@@ -181,8 +195,11 @@ fn searchable(spec_id: Int, is_current: Bool) -> db_query.Table {
       column("steady_loudness_uncertainty", :decimal),
       column("steady_true_peak", :decimal),
       column("steady_peak_uncertainty", :decimal),
-      // They're the same while the spec is in force, and `verdict` has an index.
-      column(if is_current { "verdict" } else { "steady_verdict" }, :text, named: "steady_verdict"),
+      match sorted_by {
+        :latest => column("verdict", :text, named: "steady_verdict")
+        :before_withdrawals => column("uncancelled_verdict", :text, named: "steady_verdict")
+        :before_changes => column("steady_verdict", :text)
+      },
     ],
     rule: filters.everything(),
     key: ["id", "spec_id"],
