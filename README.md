@@ -1,6 +1,6 @@
 # Archive Loudness Recheck
 
-An HTTP service, on Postgres, that keeps the loudness readings of a broadcaster's archive. When an engineer enters a new delivery spec, it has only those programs measured again whose verdict could change, given each reading's uncertainty. A failed measurement is retried with growing delays, and in the end given up and reported. Staff search the archive by verdict, spec and date.
+An HTTP service, on Postgres, that keeps the loudness readings of a broadcaster's archive. When an engineer enters a new delivery spec, it has only those programs measured again whose verdict could change, given each reading's uncertainty. A failed measurement is retried with growing delays, and in the end given up and reported. A spec can be previewed first, and withdrawn if it was a mistake. Staff search the archive by verdict, spec and date.
 
 ## Running it
 
@@ -65,31 +65,33 @@ A filter has `=`, `!=`, `<`, `<=`, `>`, `>=`, `in (…)`, `contains`, `and`, `or
 
 **The meter** is sent `POST /measurements` with `{"reference": "news-0412"}`. It has to answer with a 2xx and a reading, in the form above. Anything else is a failure. Each call has an `Idempotency-Key`, and the meter may repeat its answer to one that it has seen. So after a bad status or an invalid reading, the next try has a new key. After a try that got no answer, or that a crash cut short, the next keeps the key, since the meter may have finished that work. But an item that was given up or cancelled always has a new key when it's queued again.
 
-**Size.** With a million items on four cores, a change of spec took 28 to 35 seconds, of which the database's checks were about 7. After an outage that gave up 570,000 of them, a change that requeued those took 80 seconds, and a retry of them all up to 103. A search of the spec in force took up to about a second, and one of seven specs up to 5. If a report is sorted by a reading, `measured_on` or `verdict`, and a change of spec comes between its pages, each later page takes up to 2. During a change, searches go on, and other writes wait for up to 30 minutes, which is as long as a change may take. If it takes over five, a program whose answer was waiting to be saved may be asked for again.
+**Size.** With a million items on four cores, a change of spec took 28 to 35 seconds, of which the database's checks were about 7. After an outage that gave up 570,000 of them, a change that requeued those took 80 seconds, and a retry of them all up to 103. A preview took up to a second, and a withdrawal that cancelled 640,000 measurements took 37 to 48. A search of the spec in force took up to about a second, and one of seven specs up to 5. If a report is sorted by a reading, `measured_on` or `verdict`, and a change of spec or a withdrawal comes between its pages, each later page takes about 2. During either, searches and previews go on, and other writes wait for up to 30 minutes, which is as long as a change may take. If it takes over five, a program whose answer was waiting to be saved may be asked for again.
 
-**Upgrading.** Stop the old build first. The migrations check every stored verdict, and give a new key to each item whose last try got a bad answer, which took 19 seconds for 600,000. An older build can then neither save a bad answer nor queue an item that was given up. A search that it began has to be begun again. If `POST /accounts/1/token` was ever used, the upgrade ends that token.
+**Upgrading.** Stop the old build first. The migrations check every stored verdict, and give a new key to each item whose last try got a bad answer, which took 19 seconds for 600,000. They also mark each queued item that had been given up, so that no withdrawal cancels it. An older build then won't start, and a search that it began may have to be begun again. If `POST /accounts/1/token` was ever used, the upgrade ends that token.
 
 ## What's proved
 These hold of the functions that decide, in src/loudness.stet and src/recheck.stet, for every reading and every pair of specs:
 - An item is requeued exactly when some loudness and peak within its uncertainty pass one spec and not the other. A spec with the same limits as the last requeues nothing.
 - At a change, an item that isn't requeued gets the same verdict under both specs. If its measurement is open, they go on agreeing until a reading comes, and then on any that's within the old one's uncertainty.
 - An item that is requeued is pending or failed, and is to be queued unless it's in the queue already.
+- A withdrawal requeues nothing. It cancels a measurement exactly when that's in the queue, isn't between tries, isn't marked as once given up, and isn't pending under the restored spec. The new entry gives an item whose measurement stays open its open verdict, and judges any other by its reading. Setting that mark, and looking up the restored spec's verdict, aren't proved.
 - While an item is pending, failed or given up, no spec judges it compliant. A verdict that an earlier spec had already settled stands, and may be compliant.
 - Each failure sets a next try, after a longer delay than the last, until the sixth gives the item up, with the reason.
 - A bad status or an invalid reading moves the item on to its next key, and a try with no answer doesn't. Telling those apart, and making the key from its number, are only tested.
 
 These hold of the code around them:
-- When a try's outcome is saved, the item is written as measured only if the try gave a reading, and with that reading. Otherwise it's written as failed or given up.
-- A change of spec locks the archive before it looks up the spec in force, and compares the archive at most once. New items are inserted before their spec is looked up.
-- Every route but `/healthz` needs a sign-in. The compiler also checks that only the six routes that `POST`, and the measuring job, write to the tables.
+- When a try's outcome is saved, the item is written as measured only if the try gave a reading, and with that reading. Otherwise it's written as failed or given up. But nothing is written if the item is out of the queue, or its key isn't the one that comes with the outcome. That this is the key that the try was sent with is only tested.
+- A change of spec or a withdrawal locks the archive before it looks up the spec in force, and goes through the archive at most once. New items are inserted before their spec is looked up.
+- Every route but `/healthz` needs a sign-in. The compiler also checks that only the measuring job and seven of the routes that `POST` write to the tables. The eighth is the preview.
 
 The proofs stop at the SQL. They know which calls are made, but not which rows a statement reads or changes, or what a lock holds off.
 
 ## What's checked at run time
 Postgres refuses a commit that breaks one of these, whichever route or job made it (src/row_rules.stet and src/database.stet). They aren't proved, so a route that broke one would fail, and save nothing:
-- Every item has a verdict under the spec in force. It's pending, failed or given up exactly when the item's measurement is, and otherwise it's what the item's reading earns. The same goes for an earlier spec that waits for a measurement, until that settles its verdict. Adding a verdict under an earlier spec, which no route does, isn't checked.
-- At a change of spec, an item that isn't requeued has the verdict that it had, and one that is requeued is in the queue.
-- A verdict of compliant or noncompliant is never rewritten, no verdict is removed, and a spec's limits never change.
+- Every item has a verdict under the spec in force. It's pending, failed or given up exactly when the item's measurement is, and otherwise it's what the item's reading earns. The same goes for an earlier spec that waits for a measurement, until that settles its verdict or a withdrawal cancels it. Adding a verdict under an earlier spec, which no route does, isn't checked.
+- When a spec is entered, an item that isn't requeued has the verdict that it had, and one that is requeued is in the queue.
+- A withdrawal restores a spec's limits, requeues nothing and changes no reading. It cancels no measurement that has failed, or that the restored spec is waiting for, and leaves no other in the queue. Nothing else cancels a verdict. An item that was given up is marked as such when it's queued again.
+- A verdict of compliant, noncompliant or cancelled is never rewritten, no verdict is removed, and a spec's limits and `restores` never change.
 - Only an item that's in the queue gets a new reading, or becomes measured.
 - An item has one verdict under a spec, so a change can't record it as requeued twice.
 - The first admin has no stored token, so changing `ADMIN_TOKEN` ends its only one.
@@ -97,12 +99,14 @@ Postgres refuses a commit that breaks one of these, whichever route or job made 
 
 ## What's only tested
 - That a change puts each item's stored reading and the right two specs through the proved rule, and so requeues exactly the right items.
+- That a preview's numbers are those that entering the spec gives. Both use the proved rule.
+- Which spec a withdrawal restores, and which ones it marks as withdrawn.
 - That each queued item is tried when it's due, and measured once, and which of the meter's answers count as a reading.
 - That searches, counts and the report show what's saved, and that a retry takes only the items that it's asked for.
-- That a search keeps its spec and its order when a spec is entered between its pages, and that one which names an unknown spec or a shared name is refused.
+- That a search keeps its spec and its order when a spec is entered or withdrawn between its pages, that a name leaves out withdrawn and restored specs, and that a search which names an unknown spec or a shared name is refused.
 - That no route ignores a query parameter, and that no two programs share a key at the meter.
 - Who a token belongs to, and what each role may do. A stranger's replies don't depend on the archive, and tokens stay out of the log and the database, except as hashes.
-- That changes of spec take turns, and that every other write waits for one.
+- That changes of spec and withdrawals take turns, and that every other write waits for one.
 - That valid requests are accepted, and that the database's rules refuse what they should.
 
 src/main.tests runs the server with races, crashes, lost replies and generated requests, and compares it with the plain model in src/model.tests. src/row_rules.tests sends bad writes straight to the database. test/archive.py runs two copies of the built program on 13,000 items, against a model of its own. slow/long_change.py is run by hand.
