@@ -1,8 +1,7 @@
 # Notes
 
 ## Open questions about the spec
-- **Can one search name a withdrawn spec by its id, and also use its name?** It leaves that spec out. So `spec_name = "House" or spec_id = 3` shows nothing under a withdrawn spec 3 called House, and `spec_id in (3, 5)` is the way to compare the two. The alternative is to let an id bring the spec back in.
-- **Can an imported reading be corrected?** No. Only a measurement replaces it.
+- **Should a new spec requeue a program that's written off?** It does, if its reading could change verdict, since rule 1 and SPEC.md make no exception. That ends the write-off and drops its reason, even if the spec is then withdrawn. So a lost recording gets six more tries, comes back to the report, and has to be written off again. The alternative is to except written-off programs from rule 1, and leave them given up under the new spec.
 
 ## Rules that must always hold
 1. When a spec is entered, an item is requeued exactly when its stored reading, widened by its uncertainty, reaches a point where the old and new verdicts differ. The peak is widened as well as the loudness, so a change of the ceiling alone can requeue it. A withdrawal requeues nothing.
@@ -19,12 +18,16 @@
 12. An answer to a cancelled measurement is ignored, even if the item has been queued again.
 13. A preview changes nothing, and its numbers are what entering the spec at that moment would give.
 14. No verdict of compliant, noncompliant or cancelled is ever rewritten.
+15. A write-off changes no reading and no verdict, and touches no other program.
+16. Every program that's given up is in exactly one of the two lists: the report, or those written off.
+17. While a program is written off, it gets no tries. Only a retry by its id, or a new spec that requeues it, ends the write-off.
+18. An imported reading can't be corrected. Only a measurement replaces it.
 
 ## Other rules
 - One spec is in force at a time, and each new one replaces the last.
 - A verdict goes by the measured values, even if their uncertainty straddles a limit.
 - The meter is another HTTP service.
-- Items can't be added until there's a spec. They and specs are never edited or deleted, except that a measurement replaces an item's reading, and a spec can be withdrawn.
+- Items can't be added until there's a spec. They and specs are never edited or deleted, except that a measurement replaces an item's reading, an item can be written off, and a spec can be withdrawn.
 - An item that's added is judged by its stored reading, and has no verdict under earlier specs.
 - A search always shows the item's latest reading, so an old spec's verdict may come from an earlier one.
 - A search that names no spec sorts a program by what it had before a later spec queued it, though it filters by, and shows, what it has now. A measurement that was already waiting, or a retry, can still move a program between pages that are sorted by reading, `measured_on` or `verdict`.
@@ -35,7 +38,9 @@
 - A change that requeues an item that's already in the queue doesn't add a measurement, or reset its tries. One that requeues an item that was given up gives it six more, and it's pending again under every spec that had given it up.
 - Any failure counts toward the six, so an outage of the meter uses up tries, and an engineer retries them all afterwards. A try that this server's own crash cuts short doesn't count, and is made again within about five minutes.
 - A bad status is an answer even if its body breaks off, and so is a reply that's too large. A 2xx that breaks off is no answer, so it keeps its key.
+- A write-off's reason is kept as it was sent, even if it's only spaces. A bad reason gets its 400 before an id gets its 404.
 - A token is checked when a request arrives, so a write that's waiting for a change is saved even if its token is replaced meanwhile.
 - A search that compares `verdict` for equality with a word that isn't a verdict is refused. So is one that compares `spec_id` or `spec_name` with `null`, which picks out no spec.
+- A spec whose id a filter compares by `=`, `!=` or `in` is never left out for its name, wherever in the filter that is. Another comparison, such as `spec_id <= 2`, doesn't bring back a withdrawn or restored spec.
 - The later pages of a search such as `spec_id >= 2` or `spec_name != "Old"` take in a spec that's entered meanwhile, unless it has a name that the filter compares by `=`, `!=` or `in`.
 - A level is within ±999.99, and a tolerance or an uncertainty is from 0 to 999.99. A reference or a spec's name has up to 200 characters, and a title 500. Dates of measurement are in UTC.
