@@ -149,5 +149,17 @@ pub Migrations is db.Schema {
     row_rules.cancelled_is_final,
     row_rules.check_withdrawals,
     row_rules.limit_withdrawals,
+    // An item is written off if it has a reason. An older build would report it, and couldn't queue
+    // it again.
+    db.step(
+      "add_write_off_reason",
+      """
+        alter table item
+          add write_off_reason text,
+          add constraint written_off_is_given_up
+            check (write_off_reason is null or status = 'given_up');
+        create index item_written_off on item (id) where write_off_reason is not null
+        """,
+    ).block_rollback(),
   ]
 }

@@ -9,11 +9,11 @@ import ./meter { Answer, Meter }
 import ./recheck { Item, Progress, Spec }
 
 // Gives each of these items a fresh set of tries, beginning now, and a new key at the meter.
-// `times_queued` is that key's number.
+// `times_queued` is that key's number. One that was written off no longer is.
 pub fn queue(edit tx: Tx, ids: [Int]) {
   tx.execute("""
     update {access.items()}
-    set status = 'queued', due_at = now(), failures = 0, last_error = null,
+    set status = 'queued', due_at = now(), failures = 0, last_error = null, write_off_reason = null,
       times_queued = times_queued + 1, was_given_up = (status = 'given_up')
     where id = any({ids})
     """)

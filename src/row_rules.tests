@@ -400,3 +400,38 @@ test "what a withdrawal did is never undone" {
 
   expect outcome([statement], earlier: withdrawal([2])) == broke(rule)
 }
+
+// ## A write-off
+
+fn write_off(id: Int) -> sql.Statement {
+  "update item set write_off_reason = 'Tape lost' where id = {id}"
+}
+
+test "only an item that's given up can be written off" {
+  id = each(1..=4)
+  expect outcome([write_off(id)])
+    .contains(if id == 4 { "saved" } else { "written_off_is_given_up" })
+}
+
+test "an item can't get another try unless its write-off ends" {
+  end: List<sql.Statement> = ["update item set write_off_reason = null where id = 4"]
+  (statements, expected) = each<(List<sql.Statement>, Str)>(
+    (retry_given_up(), "written_off_is_given_up"),
+    (["update item set due_at = now() where id = 4"], "due_while_queued"),
+    (end + retry_given_up(), "saved"),
+  )
+
+  expect outcome(statements, earlier: [write_off(4)]).contains(expected)
+}
+
+test "a write-off can't change its item's reading or verdict" {
+  (change, rule) = each<(sql.Statement, Str)>(
+    ("update item set loudness = -24 where id = 4", "measured_from_queue"),
+    (
+      "update ruling set verdict = 'compliant' where item_id = 4 and spec_id = 2",
+      "verdict_fits_item",
+    ),
+  )
+
+  expect outcome([write_off(4), change]) == broke(rule)
+}
