@@ -31,6 +31,7 @@ claim never uses Db.write except [
   items.add_items,
   given_up.retry_one,
   given_up.retry_all,
+  given_up.write_off,
   measuring.run,
 ]
 

@@ -135,6 +135,10 @@ fn withdraw(spec_id: Int, client: TestClient = admin()) -> Reply {
   client.post("/specs/{spec_id}/withdraw", "")
 }
 
+fn write_off(id: Int, reason: Str = "Tape lost", client: TestClient = admin()) -> Reply {
+  client.post("/given-up/{id}/write-off", json.object().text("reason", reason).finish())
+}
+
 fn reading(loudness: Str, peak: Str = "-6") -> Text {
   "\{\"loudness\":{loudness},\"loudness_uncertainty\":0.1,"
     + "\"true_peak\":{peak},\"peak_uncertainty\":0.2}"
@@ -231,6 +235,30 @@ test "the server won't start with an admin's token that could be guessed"
   })
 }
 
+// Adds an item that's given up, without waiting for six tries, and returns its id.
+fn add_given_up(reference: Str) -> Int {
+  with db.Pool = db.new_pool(), Db = test_db.of_scene() {
+    db.transaction(tx => {
+      id = tx.execute_one<Int>("""
+        insert into {access.items()} (reference, title, measured_on, loudness, loudness_uncertainty,
+          true_peak, peak_uncertainty, status, failures)
+        values ({reference}, 'A program', '2021-06-01', -30, 0.1, -6, 0.2, 'given_up', 6)
+        returning id
+        """)
+        else panic("it was inserted")
+
+      tx.execute("""
+        insert into {access.rulings()} (item_id, spec_id, verdict, was_requeued)
+        select {id}, max(id), 'given_up', true from {access.specs()}
+        """)
+
+      id
+    }) catch e {
+      panic("the item wasn't added: {e}")
+    }
+  }
+}
+
 // The archive isn't divided, so the two "customers" are just two sets of accounts.
 fn set_up_people(name: Str) -> Customer {
   engineer = add_account("{name} engineer", "engineer")
@@ -239,6 +267,8 @@ fn set_up_people(name: Str) -> Customer {
   _ = add_items([item("{name} news", "-23.5")], engineer)
   _ = preview_spec("-24", "1", client: engineer)
   _ = withdraw(enter_spec("-32", client: engineer, name: name).int_at("id"), engineer)
+  _ = write_off(add_given_up("{name} play"), "{name} lost it", engineer)
+  _ = add_given_up("{name} quiz")
   _ = staff.get("/items?filter={`title contains "news"`.percent_encode()}&sort=-aired_on")
   _ = staff.get("/items?after={staff.get("/items?limit=1").text_at("next")}")
   Customer {
@@ -246,7 +276,7 @@ fn set_up_people(name: Str) -> Customer {
     refused: [(staff, "POST PUT PATCH DELETE /*"), (engineer, "/accounts/*")],
     never_changes: [
       ([staff], "select * from spec"),
-      ([staff], "select id, reference, title, times_queued from item"),
+      ([staff], "select id, reference, title, times_queued, write_off_reason from item"),
       ([staff, engineer], "select id, name, role, token_hash::text from account"),
     ],
   }
@@ -965,6 +995,7 @@ fn valid_body(route: Str) -> Text {
     "/accounts" => `{"name":"ann","role":"staff"}`
     "/items" => "\{\"items\":[{item("news", "-23")}]}"
     "/specs" | "/specs/preview" => spec_body("-23", "1")
+    "/given-up/:id/write-off" => `{"reason":"Tape lost"}`
     else => ""
   }
 }
@@ -1708,6 +1739,135 @@ test "whatever fails, a withdrawal happens whole or not at all, and once if it's
     cancelled = find(`spec_id = 3 and verdict = "cancelled"`).int_at("items.size")
     expect fields_of(withdraw(3, client), ["id", "cancelled"]) == "4 {cancelled}"
     expect enter_spec("-23").int_at("id") == 5
+  })
+}
+
+// ## Write-offs
+
+// Spec 2 requeues a, b and c, which are all given up. It leaves d compliant.
+fn lose_recordings() {
+  for name in ["a", "b", "c"] { Peers.answer(name, "", status: 404) }
+  _ = enter_spec("-23", name: "R 128")
+  levels = [("a", "-22.45"), ("b", "-22.45"), ("c", "-22.45"), ("d", "-23")]
+  _ = add_items(levels.map(((name, level)) => item(name, level, "-3")))
+  expect enter_spec("-23", "0.5", name: "Tighter").int_at("requeued") == 3
+  wait_out_the_delays()
+  expect come_to_be("given_up given_up given_up compliant")
+}
+
+fn write_off_a() {
+  lose_recordings()
+  expect write_off(1).status() == 200
+}
+
+// The programs in the report, and those that are written off.
+fn both_lists() -> (Text, Text) {
+  (listed(admin().get("/given-up"), "reference"), listed(admin().get("/written-off"), "reference"))
+}
+
+test "a write-off moves a program from the report to its own list, and no search can tell" {
+  with_server(() => {
+    lose_recordings()
+    reported = admin().get("/given-up").json_at("items.0")
+    before = find("spec_id >= 1").body
+    reply = write_off(1, client: add_account("eve", "engineer"))
+    expect reply.status() == 200 and reply.body == `{"written_off":1}`
+
+    expect both_lists() == ("b c", "a")
+    expect reported.contains(`"last_error":"the meter answered 404"`)
+    expect admin().get("/written-off").json_at("items.0")
+      == reported.trim_suffix("}") + `,"reason":"Tape lost"}`
+    expect counts_under(2)
+      == `{"compliant":1,"noncompliant":0,"pending":0,"failed":0,"given_up":3,"cancelled":0}`
+    expect references(`verdict = "given_up"`) == "a b c" and find("spec_id >= 1").body == before
+  })
+}
+
+test "a retry of all neither queues nor counts what's written off" {
+  with_server(() => {
+    write_off_a()
+    for name in ["b", "c"] { Peers.answer(name, reading("-22.6", "-3")) }
+    expect admin().post("/given-up/retry", "").int_at("retried") == 2
+    expect come_to_be("given_up compliant compliant compliant", "spec_id = 2")
+    expect admin().post("/given-up/retry", "").int_at("retried") == 0
+    restart_after(100h)
+    wait(30s)
+    expect tries_of("a") == 6 and both_lists() == ("", "a")
+  })
+}
+
+test "a retry by its id queues a program that's written off, and ends the write-off" {
+  with_server(() => {
+    write_off_a()
+    Peers.answer("a", "", status: 404, delay: 1s)
+    expect admin().post("/given-up/1/retry", "").int_at("retried") == 1
+    expect verdicts("spec_id = 2 and id = 1") == "pending" and both_lists() == ("b c", "")
+    wait_out_the_delays()
+    expect come_to_be("given_up", "id = 1")
+    expect tries_of("a") == 12 and both_lists() == ("a b c", "")
+  })
+}
+
+test "only an engineer writes a program off, from the report, and with a reason" {
+  with_server(() => {
+    write_off_a()
+    sam = add_account("sam", "staff")
+    before = saved_rows()
+    expect [1, 4, 99].map(id => write_off(id, "Other").status()) == [404, 404, 404]
+    expect admin().post("/given-up/2/write-off", "\{}").status() == 400
+    for reason in ["", "x".repeat(501), "a\0b"] { expect write_off(2, reason).status() == 400 }
+    expect write_off(99, "").status() == 400 and write_off(2, client: sam).status() == 403
+    expect saved_rows() == before and both_lists() == ("b c", "a")
+
+    expect listed(sam.get("/written-off"), "reason") == "Tape lost"
+    expect anonymous().get("/written-off").status() == 401
+  })
+}
+
+test "a reason is counted in characters, and kept as it was sent" {
+  with_given_up(() => {
+    reason = each<Text>("x", " ", "📼".repeat(500), `'); "{lost}" \`)
+    expect write_off(1, reason).status() == 200
+    expect listed(admin().get("/written-off"), "reason") == reason
+  })
+}
+
+test "what's written off is listed by id, in pages" {
+  with_server(() => {
+    lose_recordings()
+    expect [3, 1].map(id => write_off(id).status()) == [200, 200]
+    first = admin().get("/written-off?limit=1")
+    second = admin().get("/written-off?limit=1&after={first.text_at("next")}")
+    expect listed(first, "reference") == "a" and listed(second, "reference") == "c"
+    expect next_of(second) is none and admin().get("/written-off?sort=title").status() == 400
+  })
+}
+
+// Spec 3 has spec 2's limits, and spec 4 restores spec 2.
+fn enter_and_withdraw_house() {
+  expect enter_spec("-23", "0.5", name: "House").int_at("requeued") == 0
+  expect fields_of(withdraw(3), ["id", "cancelled"]) == "4 0"
+}
+
+test "a write-off outlasts a spec that doesn't requeue its program, and a withdrawal" {
+  with_server(() => {
+    write_off_a()
+    enter_and_withdraw_house()
+    expect both_lists() == ("b c", "a")
+    expect verdicts("id = 1 and spec_id >= 2") == "given_up given_up given_up"
+  })
+}
+
+test "a spec requeues a written-off program like any other, and that ends the write-off for good" {
+  with_server(() => {
+    write_off_a()
+    Peers.answer("a", "", status: 404, delay: 1s)
+    expect preview_spec("-23", "1").int_at("new_measurements") == 3 and both_lists() == ("b c", "a")
+    expect enter_spec("-23", "1").int_at("requeued") == 3
+    if each(false, true) { expect withdraw(3).int_at("cancelled") == 0 }
+    expect verdicts("id = 1") == "pending" and both_lists() == ("", "")
+    wait_out_the_delays()
+    expect come_to_be("given_up given_up given_up compliant") and both_lists() == ("a b c", "")
   })
 }
 

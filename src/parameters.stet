@@ -8,7 +8,7 @@ fn taken_by(method: Str, pattern: Str) -> List<Text> {
   if method is not "GET" | "HEAD" { return [] }
   match pattern {
     "/items" => ["filter", "sort", "after", "limit"]
-    "/specs" | "/given-up" => ["after", "limit"]
+    "/specs" | "/given-up" | "/written-off" => ["after", "limit"]
     else => []
   }
 }
