@@ -162,6 +162,13 @@ fn listed(page: Reply, field: Str) -> Text {
   List.filled_by(page.int_at("items.size"), at => page.text_at("items.{at}.{field}")).join(" ")
 }
 
+// A line for each item on a page, with these fields.
+fn lines_of(page: Reply, names: [Str]) -> List<Text> {
+  List.filled_by(page.int_at("items.size"), at => {
+    names.map(name => page.text_at("items.{at}.{name}")).join(" ")
+  })
+}
+
 fn references(filter: Str) -> Text { listed(find(filter), "reference") }
 fn verdicts(filter: Str = "") -> Text { listed(find(filter), "verdict") }
 
@@ -434,11 +441,7 @@ fn add_abc() {
 }
 
 // Each result on a page, as its reference, its spec and its verdict.
-fn rulings_on(page: Reply) -> List<Text> {
-  List.filled_by(page.int_at("items.size"), at => {
-    ["reference", "spec_id", "verdict"].map(field => page.text_at("items.{at}.{field}")).join(" ")
-  })
-}
+fn rulings_on(page: Reply) -> List<Text> { lines_of(page, ["reference", "spec_id", "verdict"]) }
 
 fn next_of(page: Reply) -> Text? { json.parse(page.body).at("next").opt_text() }
 
@@ -473,6 +476,7 @@ test "a program that a new spec has measured again keeps its place in a report" 
 fn enter_spec_slowly() {
   with db.Pool = db.new_pool(), Db = test_db.of_scene() {
     db.transaction_no_retry(tx => {
+      changeover.lock_archive(edit tx)
       tx.execute("lock table ruling in access exclusive mode")
       before = tx.one<recheck.Spec>(specs.in_force()) else panic("there's a spec")
       wait(2s)
@@ -1765,6 +1769,12 @@ fn both_lists() -> (Text, Text) {
   (listed(admin().get("/given-up"), "reference"), listed(admin().get("/written-off"), "reference"))
 }
 
+// Each program that a search shows as given up is in exactly one list, and no other is in either.
+fn check_two_lists() {
+  in_lists = ["/given-up", "/written-off"].flat_map(path => lines_of(admin().get(path), ["id"]))
+  expect in_lists.sorted() == lines_of(find(`verdict = "given_up"`), ["id"]).sorted()
+}
+
 test "a write-off moves a program from the report to its own list, and no search can tell" {
   with_server(() => {
     lose_recordings()
@@ -1871,6 +1881,65 @@ test "a spec requeues a written-off program like any other, and that ends the wr
   })
 }
 
+test "of two write-offs and a retry of all that arrive together, just one gets the program" {
+  with_given_up(() => {
+    replies = simulate(only: [], () => tasks.map_index(3, at => {
+      if at == 2 { admin().post("/given-up/retry", "") } else { write_off(2, "Reason {at}") }
+    }))
+
+    shown = (verdicts(), listed(admin().get("/written-off"), "reason"))
+    expect shown == match (replies[0].status(), replies[1].status(), replies[2].int_at("retried")) {
+      (200, 404, 2) => ("pending given_up pending", "Reason 0")
+      (404, 200, 2) => ("pending given_up pending", "Reason 1")
+      (404, 404, 3) => ("pending pending pending", "")
+      else => panic("two of them got it, or none did")
+    }
+
+    check_two_lists()
+  })
+}
+
+test "a write-off that races a retry by id, or a spec that requeues it, can't keep a program out" {
+  with_given_up(() => {
+    (path, body) = each<(Str, Text)>(("/given-up/2/retry", ""), ("/specs", spec_body("-30", "1")))
+    replies = simulate(only: [], () => tasks.map_index(2, at => {
+      if at == 0 { write_off(2) } else { admin().post(path, body) }
+    }))
+
+    expect replies[0].status() is 200 | 404 and replies[1].status() is 200 | 201
+    expect verdicts("id = 2") == "pending" and both_lists().1 == ""
+    check_two_lists()
+  })
+}
+
+test "a write-off waits for a change, and then finds that its program has been requeued" {
+  with_given_up(() => {
+    _ = tasks.all(
+      () => enter_spec_slowly(),
+      () => {
+        wait(1s)
+        expect write_off(2).status() == 404
+      },
+    )
+
+    expect verdicts() == "pending pending pending" and both_lists() == ("", "")
+  })
+}
+
+test "whatever fails, a program is in one list, and a write-off that's sent again gets its reply" {
+  set_time_limit(5m)
+  with_given_up(() => {
+    client = admin().with_header("idempotency-key", "k")
+    first = simulate(() => write_off(2, client: client))
+    expect becomes_true(2m, () => admin().get("/specs").end is :status(200))
+    expect both_lists() == ("p1 p3", "p2")
+      or first.end is not :status(200) and both_lists() == ("p1 p2 p3", "")
+
+    expect becomes_true(2m, () => write_off(2, client: client).end is :status(200))
+    expect both_lists() == ("p1 p3", "p2") and Peers.orders.is_empty()
+  })
+}
+
 // ## Query parameters
 
 test "a parameter that a route doesn't take is refused by name, but not to a stranger" {
@@ -1959,8 +2028,12 @@ type Action =
   | outage
   | retry(Slot)
   | retry_all
+  | write_off(Slot, Loss)
+
+type Loss = erased | mislaid
 
 type Actions = List<Action> where it.size <= 10
+type FewActions = List<Action> where it.size <= 5
 
 fn enter_both(edit archive: Archive, band: Band) {
   (target, tolerance) = (in_units(band.target), in_units(band.tolerance))
@@ -2026,12 +2099,7 @@ fn measure_both(edit archive: Archive, answers: [Sound?; 4]) {
 }
 
 fn results() -> List<Text> {
-  page = find("spec_id >= 1")
-  List.filled_by(page.int_at("items.size"), at => {
-    ["id", "spec_id", "verdict", "was_requeued", "reading.loudness"]
-      .map(field => page.text_at("items.{at}.{field}"))
-      .join(" ")
-  })
+  lines_of(find("spec_id >= 1"), ["id", "spec_id", "verdict", "was_requeued", "reading.loudness"])
 }
 
 fn play(edit archive: Archive, action: Action) {
@@ -2047,12 +2115,19 @@ fn play(edit archive: Archive, action: Action) {
     }
     :retry_all => {
       retried = admin().post("/given-up/retry", "").int_at("retried")
-      expect retried == [0, 1, 2, 3].map(at => archive.retry(at)).count(was => was)
+      expect retried == archive.retry_all()
+    }
+    :write_off(at, loss) => {
+      status = write_off(at + 1, loss.name).status()
+      expect status == if archive.write_off(at, loss.name) { 200 } else { 404 }
     }
   }
 
   expect results() == archive.results()
-  expect listed(admin().get("/given-up"), "id") == archive.given_up_ids().join(" ")
+  expect listed(admin().get("/given-up"), "id")
+    == archive.reported().map(at => "{at + 1}").join(" ")
+  expect lines_of(admin().get("/written-off"), ["id", "reason"]) == archive.written_off()
+  check_two_lists()
 }
 
 fn play_all(actions: [Action]) {
@@ -2082,4 +2157,11 @@ test "it agrees when a spec is restored twice, whatever happened under the mista
 
   again: List<Action> = [:withdraw, :enter(:wide), :withdraw, :withdraw, :withdraw]
   play_all([Action.enter(:wide)] + meanwhile + again)
+}
+
+// Drawn actions seldom write off a program that's given up, and then go on to much else.
+test "it agrees on whatever follows a write-off" (actions: FewActions) {
+  set_time_limit(5m)
+  opening: List<Action> = [:outage, :write_off(0, :erased), :write_off(1, :mislaid)]
+  play_all(opening + actions)
 }

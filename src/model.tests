@@ -40,8 +40,14 @@ fn Sound.could_flip(self, before: Band, after: Band) -> Bool {
 data Row { spec: Int, was_requeued: Bool, settled: Text? }
 
 // `failures` is none unless it's waiting for a measurement. A retry clears those, but `has_failed`
-// lasts until a reading comes.
-data Program { sound: Sound, failures: Int? = none, has_failed: Bool = false, rows: List<Row> }
+// lasts until a reading comes. It has a `reason` while it's written off.
+data Program {
+  sound: Sound,
+  failures: Int? = none,
+  has_failed: Bool = false,
+  reason: Text? = none,
+  rows: List<Row>,
+}
 
 fn Program.is_given_up(self) -> Bool { @failures == 6 }
 
@@ -74,6 +80,7 @@ pub fn Archive.enter(edit self, band: Band) -> Int {
     program.rows.push(Row { spec: @specs.size, was_requeued, settled })
     if was_requeued {
       requeued += 1
+      program.reason = none
       if program.failures is none or program.is_given_up() { program.failures = 0 }
     }
   }
@@ -146,6 +153,21 @@ pub fn Archive.retry(edit self, at: Int) -> Bool {
   edit program = @programs.get(at) else return false
   if not program.is_given_up() { return false }
   program.failures = 0
+  program.reason = none
+  true
+}
+
+// Returns how many it retried.
+pub fn Archive.retry_all(edit self) -> Int {
+  reported = @reported()
+  for at in reported { _ = @retry(at) }
+  reported.size
+}
+
+// Returns whether that program was in the report.
+pub fn Archive.write_off(edit self, at: Int, reason: Str) -> Bool {
+  if not @reported().has(at) { return false }
+  @programs[at].reason = reason
   true
 }
 
@@ -183,13 +205,24 @@ pub fn Archive.results(self) -> List<Text> {
   lines
 }
 
-pub fn Archive.given_up_ids(self) -> List<Text> {
-  var ids = List<Text>()
+// The positions of the programs in the given-up report.
+pub fn Archive.reported(self) -> List<Int> {
+  var positions = List<Int>()
   for at, program in @programs {
-    if program.is_given_up() { ids.push("{at + 1}") }
+    if program.is_given_up() and program.reason is none { positions.push(at) }
   }
 
-  ids
+  positions
+}
+
+// A line for each program that's written off.
+pub fn Archive.written_off(self) -> List<Text> {
+  var lines = List<Text>()
+  for at, program in @programs {
+    if program.reason is some(reason) { lines.push("{at + 1} {reason}") }
+  }
+
+  lines
 }
 
 pub fn in_units(hundredths: Int) -> Text { (F64(hundredths) / 100).to_fixed(2) }
