@@ -1667,7 +1667,57 @@ test "a mistake doesn't spoil a name, and can still be searched by its id" {
     expect references(`spec_id = 3 and verdict = "cancelled"`) == "b d"
     expect enter_spec("-23", "0.5").int_at("requeued") == 0
     expect listed(find(`spec_name = "House"`), "spec_id") == "5 5 5 5"
-    expect listed(find(`spec_name = "House" or spec_id = 3`), "spec_id") == "5 5 5 5"
+    expect listed(find(`spec_name = "House" or spec_id = 3`), "spec_id") == "3 5 3 5 3 5 3 5"
+  })
+}
+
+test "a spec whose id is compared isn't left out for its name, and the name is still checked" {
+  with_server(() => {
+    write_off_a()
+    enter_and_withdraw_house()
+    expect listed(find(`spec_name = "Tighter"`), "spec_id") == "4 4 4 4"
+    expect listed(find(`spec_name = "Tighter" and spec_id = 2`), "spec_id") == "2 2 2 2"
+    either = `spec_name = "House" or spec_id = 3`
+    expect find(either).status() == 400
+    expect enter_spec("-23", "0.5", name: "House").int_at("id") == 5
+    expect listed(find(either), "spec_id") == "3 5 3 5 3 5 3 5"
+
+    _ = enter_spec("-23", "0.5", name: "House")
+    expect find(`spec_name = "House" and spec_id = 5`).status() == 400
+  })
+}
+
+test "only =, != and in bring a spec back, and only the one whose id they give" {
+  with_server(() => {
+    make_typo()
+    _ = withdraw(3)
+    _ = enter_spec("-40")
+    _ = withdraw(5)  // Specs 2, 4 and 6 are now called Tighter, and only 6 stands.
+    (filter, expected) = each(
+      (`spec_name = "Tighter" and 2 = spec_id`, "2"),
+      (`spec_name = "Tighter" and spec_id in (2, 6)`, "2 6"),
+      (`spec_name = "Tighter" or spec_id = 4.0`, "4 6"),
+      (`spec_name = "Tighter" or spec_id != 2`, "1 2 3 5 6"),
+      (`spec_name = "Tighter" and spec_id != 2`, "6"),
+      (`spec_name != "Tighter" or spec_id = 2`, "1 2 3 5"),
+      (`spec_name = "Tighter" or spec_id = 3`, "3 6"),
+      (`spec_name = "Tighter" and spec_id <= 4`, ""),
+    )
+
+    expect listed(find("id = 1 and ({filter})"), "spec_id") == expected
+  })
+}
+
+test "a report by a name and an id keeps both specs, and takes in no later one of that name" {
+  with_server(() => {
+    make_typo()
+    _ = withdraw(3)
+    filter = `spec_name = "Tighter" or spec_id = 2`
+    first = find(filter, "&limit=3")
+    _ = enter_spec("-23", "0.5", name: "Tighter")
+    _ = withdraw(5)
+    second = find(filter, "&after={first.text_at("next")}")
+    expect listed(first, "spec_id") == "2 4 2" and listed(second, "spec_id") == "4 2 4 2 4"
   })
 }
 
@@ -2064,6 +2114,8 @@ fn withdraw_both(edit archive: Archive) {
     named = find("spec_name = '{band.name}'")
     if archive.standing_ids(band) is [id] {
       expect named.body == find("spec_id = {id}").body
+      expect find("spec_name = '{band.name}' or spec_id = 2").body
+        == find("spec_id in ({id}, 2)").body
     } else {
       expect named.status() == 400
     }

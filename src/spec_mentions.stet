@@ -46,11 +46,13 @@ pub fn require_clear(filter: Filter, last_id: Int) {
 fn ids_of(named: [Named]) -> Text { named.map(spec => "{spec.id}").join(", ") }
 
 // Leaves out any spec with a name that the filter mentions, if it came after `last_id`, or had been
-// withdrawn or restored by then.
+// withdrawn or restored by then. But one whose id is mentioned too stays in.
 pub fn without_namesakes(take filter: Filter, last_id: Int) -> Filter {
-  names = mentions_in(filter).filter(each => each.field == :name)
+  mentions = mentions_in(filter)
+  names = mentions.filter(each => each.field == :name)
   if names.is_empty() { return filter }
-  meant = specs_up_to(last_id).filter(spec => names.any(name => name.picks(spec)))
+  named = specs_up_to(last_id).filter(spec => names.any(name => name.matches(spec)))
+  meant = named.filter(spec => mentions.any(mention => mention.picks(spec)))
   is_namesake: Filter = :all_of([
     :one_of(:field(filters.Name { text: "spec_name" }), names.map(name => copy name.value)),
     :none_of([
