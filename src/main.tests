@@ -373,6 +373,7 @@ test "a batch is refused whole if it repeats a reference, or isn't an engineer's
     expect add_items([item("film", "-23")], add_account("sam", "staff")).status() == 403
     expect add_items([]).status() == 400
     expect test_db.rows("select id from item").size == 1
+    expect references("loudness = -23") == "news"  // An import can't correct a reading.
   })
 }
 
