@@ -1,6 +1,6 @@
 # Archive Loudness Recheck
 
-An HTTP service, on Postgres, that keeps the loudness readings of a broadcaster's archive. When an engineer enters a new delivery spec, it has only those programs measured again whose verdict could change, given each reading's uncertainty. A failed measurement is retried with growing delays, and in the end given up and reported. A spec can be previewed first, and withdrawn if it was a mistake. Staff search the archive by verdict, spec and date.
+An HTTP service, on Postgres, that keeps the loudness readings of a broadcaster's archive. When an engineer enters a new delivery spec, it has only those programs measured again whose verdict could change, given each reading's uncertainty. A failed measurement is retried with growing delays, and in the end given up and reported. If its recording is lost, it can be written off. A spec can be previewed first, and withdrawn if it was a mistake. Staff search the archive by verdict, spec and date.
 
 ## Running it
 
@@ -39,8 +39,10 @@ Each takes a bearer token. An admin may do what an engineer may, and an engineer
 | `GET /specs`, `GET /specs/:id` | staff | The specs, newest first, or one with a count of each verdict |
 | `POST /items` | engineer | Adds 1 to 1,000 items, all or none. `reference` is unique, and `aired_on` is optional |
 | `GET /items?filter=…&sort=…` | staff | Searches the archive |
-| `GET /given-up` | staff | The measurements that were given up, each with its last error. They're also logged |
-| `POST /given-up/:id/retry`, `POST /given-up/retry` | engineer | Queues one of them again, or all |
+| `GET /given-up` | staff | The measurements that were given up and aren't written off, each with its last error. They're also logged |
+| `POST /given-up/:id/retry`, `POST /given-up/retry` | engineer | Queues one given-up program again, even if it's written off, or all those in the report |
+| `POST /given-up/:id/write-off` | engineer | Writes off a program in the report, as in `{"reason": "Tape lost"}`, with 1 to 500 characters |
+| `GET /written-off` | staff | The programs that are written off, by id, each with the report's fields and its `reason` |
 | `POST /accounts` | admin | Adds an account, as in `{"name": "ann", "role": "engineer"}` |
 | `POST /accounts/:id/token` | admin | Gives the account a new token, and ends its last one. The first admin, account 1, gets a 409, since its only token is `ADMIN_TOKEN` |
 | `GET /healthz` | anyone | Whether the server is up. It needs no token |
@@ -57,7 +59,9 @@ An item that a change doesn't requeue keeps its verdict. If it's still waiting f
 
 Each measurement in the queue is cancelled, unless the restored spec is waiting for it or a try of it has failed, even before it was given up and retried. A cancelled item keeps its reading, and has the verdict `cancelled`, for good, under every spec that was waiting for it. A later answer to that measurement is ignored. The new entry requeues nothing. It judges each item by its latest reading, unless its measurement is still open.
 
-**Searches.** A result is an item with its verdict under one spec. That's the spec that was in force for the search's first page, unless the filter names `spec_id` or `spec_name` anywhere. A value that's compared with one of those by `=`, `!=` or `in` has to pick out exactly one spec, or the search gets a 400 that gives the value. Several specs may have one name, and the 400 then gives their ids. But a search by a name leaves out the specs of that name that have been withdrawn or restored, and doesn't count them. Search for those by id. All that is judged at the first page, so a withdrawal, or a name that's used again later, doesn't stop a report or change its spec.
+**Write-offs.** A program that's written off leaves the report, and a retry of all skips it. Searches and counts still show it as `given_up`. A retry by its id ends the write-off. So does a new spec that requeues it, even if that spec is then withdrawn. If it's given up again, it's back in the report.
+
+**Searches.** A result is an item with its verdict under one spec. That's the spec that was in force for the search's first page, unless the filter names `spec_id` or `spec_name` anywhere. A value that's compared with one of those by `=`, `!=` or `in` has to pick out exactly one spec, or the search gets a 400 that gives the value. Several specs may have one name, and the 400 then gives their ids. But a search by a name leaves out the specs of that name that have been withdrawn or restored, and doesn't count them. Search for those by id: a spec whose id is compared in one of those ways isn't left out, though the name still has to pick out one. All that is judged at the first page, so a withdrawal, or a name that's used again later, doesn't stop a report or change its spec.
 
 A result always shows the item's latest reading. So beware that a verdict under an old spec may have come from an earlier reading, and the one beside it may contradict it.
 
@@ -65,7 +69,7 @@ A filter has `=`, `!=`, `<`, `<=`, `>`, `>=`, `in (…)`, `contains`, `and`, `or
 
 **The meter** is sent `POST /measurements` with `{"reference": "news-0412"}`. It has to answer with a 2xx and a reading, in the form above. Anything else is a failure. Each call has an `Idempotency-Key`, and the meter may repeat its answer to one that it has seen. So after a bad status or an invalid reading, the next try has a new key. After a try that got no answer, or that a crash cut short, the next keeps the key, since the meter may have finished that work. But an item that was given up or cancelled always has a new key when it's queued again.
 
-**Size.** With a million items on four cores, a change of spec took 28 to 35 seconds, of which the database's checks were about 7. After an outage that gave up 570,000 of them, a change that requeued those took 80 seconds, and a retry of them all up to 103. A preview took up to a second, and a withdrawal that cancelled 640,000 measurements took 37 to 48. A search of the spec in force took up to about a second, and one of seven specs up to 5. If a report is sorted by a reading, `measured_on` or `verdict`, and a change of spec or a withdrawal comes between its pages, each later page takes about 2. During either, searches and previews go on, and other writes wait for up to 30 minutes, which is as long as a change may take. If it takes over five, a program whose answer was waiting to be saved may be asked for again.
+**Size.** With a million items on four cores, a change of spec took 28 to 35 seconds, of which the database's checks were about 7. After an outage that gave up 570,000 of them, a change that requeued those took 80 seconds, and a retry of them all up to 103. A preview took up to a second, and a withdrawal that cancelled 640,000 measurements took 37 to 48. A write-off took about 10 ms, and a page of either list up to 0.4 seconds. A search of the spec in force took up to about a second, and one of seven specs up to 5. If a report is sorted by a reading, `measured_on` or `verdict`, and a change of spec or a withdrawal comes between its pages, each later page takes about 2. During either, searches and previews go on, and other writes wait for up to 30 minutes, which is as long as a change may take. If it takes over five, a program whose answer was waiting to be saved may be asked for again.
 
 **Upgrading.** Stop the old build first. The migrations check every stored verdict, and give a new key to each item whose last try got a bad answer, which took 19 seconds for 600,000. They also mark each queued item that had been given up, so that no withdrawal cancels it. An older build then won't start, and a search that it began may have to be begun again. If `POST /accounts/1/token` was ever used, the upgrade ends that token.
 
@@ -82,7 +86,7 @@ These hold of the functions that decide, in src/loudness.stet and src/recheck.st
 These hold of the code around them:
 - When a try's outcome is saved, the item is written as measured only if the try gave a reading, and with that reading. Otherwise it's written as failed or given up. But nothing is written if the item is out of the queue, or its key isn't the one that comes with the outcome. That this is the key that the try was sent with is only tested.
 - A change of spec or a withdrawal locks the archive before it looks up the spec in force, and goes through the archive at most once. New items are inserted before their spec is looked up.
-- Every route but `/healthz` needs a sign-in. The compiler also checks that only the measuring job and seven of the routes that `POST` write to the tables. The eighth is the preview.
+- Every route but `/healthz` needs a sign-in. The compiler also checks that only the measuring job and eight of the routes that `POST` write to the tables. The ninth is the preview.
 
 The proofs stop at the SQL. They know which calls are made, but not which rows a statement reads or changes, or what a lock holds off.
 
@@ -93,6 +97,7 @@ Postgres refuses a commit that breaks one of these, whichever route or job made 
 - A withdrawal restores a spec's limits, requeues nothing and changes no reading. It cancels no measurement that has failed, or that the restored spec is waiting for, and leaves no other in the queue. Nothing else cancels a verdict. An item that was given up is marked as such when it's queued again.
 - A verdict of compliant, noncompliant or cancelled is never rewritten, no verdict is removed, and a spec's limits and `restores` never change.
 - Only an item that's in the queue gets a new reading, or becomes measured.
+- Only an item that's given up is written off, and it has no next try. So it can't be queued, or get another reading or verdict, without its write-off ending.
 - An item has one verdict under a spec, so a change can't record it as requeued twice.
 - The first admin has no stored token, so changing `ADMIN_TOKEN` ends its only one.
 - A queued item has a time for its next try. The count behind the meter's `Idempotency-Key` goes up by one when an item enters the queue, or a failure is recorded that the meter answered, and at no other time.
@@ -102,8 +107,9 @@ Postgres refuses a commit that breaks one of these, whichever route or job made 
 - That a preview's numbers are those that entering the spec gives. Both use the proved rule.
 - Which spec a withdrawal restores, and which ones it marks as withdrawn.
 - That each queued item is tried when it's due, and measured once, and which of the meter's answers count as a reading.
-- That searches, counts and the report show what's saved, and that a retry takes only the items that it's asked for.
-- That a search keeps its spec and its order when a spec is entered or withdrawn between its pages, that a name leaves out withdrawn and restored specs, and that a search which names an unknown spec or a shared name is refused.
+- That searches, counts and both lists show what's saved, so that each given-up program is in exactly one list, and that a retry takes only the items that it's asked for.
+- That a write-off touches no other program, that its first reason stays, and that only a retry by id or a spec that requeues the program ends it.
+- That a search keeps its spec and its order when a spec is entered or withdrawn between its pages, that a name leaves out withdrawn and restored specs unless their ids are compared too, and that a search which names an unknown spec or a shared name is refused.
 - That no route ignores a query parameter, and that no two programs share a key at the meter.
 - Who a token belongs to, and what each role may do. A stranger's replies don't depend on the archive, and tokens stay out of the log and the database, except as hashes.
 - That changes of spec and withdrawals take turns, and that every other write waits for one.
