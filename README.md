@@ -97,7 +97,7 @@ Postgres refuses a commit that breaks one of these, whichever route or job made 
 - A withdrawal restores a spec's limits, requeues nothing and changes no reading. It cancels no measurement that has failed, or that the restored spec is waiting for, and leaves no other in the queue. Nothing else cancels a verdict. An item that was given up is marked as such when it's queued again.
 - A verdict of compliant, noncompliant or cancelled is never rewritten, no verdict is removed, and a spec's limits and `restores` never change.
 - Only an item that's in the queue gets a new reading, or becomes measured.
-- Only an item that's given up is written off, and it has no next try. So it can't be queued, or get another reading or verdict, without its write-off ending.
+- Only an item that's given up is written off, and it has no next try. So until its write-off ends, it can't be queued, its reading stays, and the spec in force shows it as given up.
 - An item has one verdict under a spec, so a change can't record it as requeued twice.
 - The first admin has no stored token, so changing `ADMIN_TOKEN` ends its only one.
 - A queued item has a time for its next try. The count behind the meter's `Idempotency-Key` goes up by one when an item enters the queue, or a failure is recorded that the meter answered, and at no other time.
