@@ -76,19 +76,20 @@ A filter has `=`, `!=`, `<`, `<=`, `>`, `>=`, `in (…)`, `contains`, `and`, `or
 ## What's proved
 These hold of the functions that decide, in src/loudness.stet and src/recheck.stet, for every reading and every pair of specs:
 - An item is requeued exactly when some loudness and peak within its uncertainty pass one spec and not the other. A spec with the same limits as the last requeues nothing.
-- At a change, an item that isn't requeued gets the same verdict under both specs. If its measurement is open, they go on agreeing until a reading comes, and then on any that's within the old one's uncertainty.
-- An item that is requeued is pending or failed, and is to be queued unless it's in the queue already.
-- A withdrawal requeues nothing. It cancels a measurement exactly when that's in the queue, isn't between tries, isn't marked as once given up, and isn't pending under the restored spec. The new entry gives an item whose measurement stays open its open verdict, and judges any other by its reading. Setting that mark, and looking up the restored spec's verdict, aren't proved.
-- While an item is pending, failed or given up, no spec judges it compliant. A verdict that an earlier spec had already settled stands, and may be compliant.
-- Each failure sets a next try, after a longer delay than the last, until the sixth gives the item up, with the reason.
-- A bad status or an invalid reading moves the item on to its next key, and a try with no answer doesn't. Telling those apart, and making the key from its number, are only tested.
+- An item that isn't requeued gets the same verdict under both specs. If it's pending, failed or given up, the two specs agree until a new reading comes. They agree on that too, if it's within the old reading's uncertainty.
+- An item that is requeued is pending or failed. It joins the queue, unless it's there already.
+- An item that's pending, failed or given up is never judged compliant. An earlier spec may still show it as compliant, from before it was requeued.
+- A withdrawal requeues nothing. It cancels every measurement in the queue, except one that's between tries, one that was given up and queued again, and one that the restored spec is waiting for. Those items stay pending or failed, and one that's given up stays so. The rest are judged by their readings.
+- Each failure sets a next try, after a longer delay than the last, until the sixth gives the item up, with the reason. The delays' lengths are only tested.
+- After a bad status or an invalid reading, the next try has a new `Idempotency-Key`. After no answer, it keeps its key. Telling those cases apart, and making the key that's sent, are only tested.
 
 These hold of the code around them:
-- When a try's outcome is saved, the item is written as measured only if the try gave a reading, and with that reading. Otherwise it's written as failed or given up. But nothing is written if the item is out of the queue, or its key isn't the one that comes with the outcome. That this is the key that the try was sent with is only tested.
-- A change of spec or a withdrawal locks the archive before it looks up the spec in force, and goes through the archive at most once. New items are inserted before their spec is looked up.
-- Every route but `/healthz` needs a sign-in. The compiler also checks that only the measuring job and eight of the routes that `POST` write to the tables. The ninth is the preview.
+- A try leaves an item measured only if the meter gave a reading, and then with that reading. Any other try leaves it failed or given up. That the count of failures, the next try's time and its key are saved as decided above isn't proved.
+- An answer is ignored if its item has left the queue, or has moved on to another key. That each answer is matched with the key that it was sent with is only tested.
+- A change of spec or a withdrawal locks the archive before it looks up the spec in force, and goes through the archive at most once. An import inserts its items before it looks up the spec.
+- Every route but `/healthz` needs a sign-in. Searches, lists and previews write nothing to the tables.
 
-The proofs stop at the SQL. They know which calls are made, but not which rows a statement reads or changes, or what a lock holds off.
+The proofs stop at the SQL: they don't say which rows a statement reads or changes, or what a lock holds off. So it isn't proved that a decision is given the right facts, such as an item's reading, whether it was once given up, or which specs are waiting for it. Nor is it proved that the decision is then saved. Nothing is proved about what a search finds or what a write-off does. The next two sections say how those are checked.
 
 ## What's checked at run time
 Postgres refuses a commit that breaks one of these, whichever route or job made it (src/row_rules.stet and src/database.stet). They aren't proved, so a route that broke one would fail, and save nothing:
