@@ -1276,6 +1276,74 @@ test "a seventh try has a new key however the sixth ended, whether a retry or a 
   check_keys(endings, prefers_retry: each(false, true))
 }
 
+// ## Backups
+
+// Stands in for pg_dump and pg_restore, for the archive, its sequences and the calls under way.
+const backup_tools: Sql = """
+  create function back_up() returns void language plpgsql as $$
+  declare name text;
+  begin
+    create schema backup;
+    foreach name in array array['spec', 'item', 'ruling', 'snapshot', 'st_call'] loop
+      execute format('create table backup.%I as table %I', name, name);
+    end loop;
+  end $$;
+
+  create function restore() returns void language plpgsql as $$
+  declare name text;
+  begin
+    foreach name in array array['spec', 'item', 'ruling', 'snapshot', 'st_call'] loop
+      execute format('alter table %I disable trigger user', name);
+    end loop;
+
+    truncate spec, item, ruling, snapshot, st_call restart identity;
+    foreach name in array array['spec', 'item', 'ruling', 'snapshot', 'st_call'] loop
+      execute format('insert into %I table backup.%I', name, name);
+      execute format('alter table %I enable trigger user', name);
+    end loop;
+
+    perform setval('spec_id_seq', max(id)) from spec;
+    perform setval('item_id_seq', max(id)) from item;
+  end $$
+  """
+
+fn back_up() {
+  with db.Pool = db.new_pool(), Db = test_db.of_scene() { _ = db.execute("select back_up()") }
+}
+
+fn restore() {
+  kill()
+  with db.Pool = db.new_pool(), Db = test_db.of_scene() { _ = db.execute("select restore()") }
+  start([])
+}
+
+// Adds these programs under a tolerance of 1, and has them measured.
+fn add_and_tighten(names: [Text]) {
+  _ = add_items(names.map(name => item(name, "-22.45", "-3")))
+  expect enter_spec("-23", "0.5", name: "Tighter").int_at("requeued") == names.size
+  wait(2s)
+}
+
+test "a program that's added after a restore doesn't get the reading of one that had its id" {
+  with_server(inserts: [backup_tools], () => {
+    (lost, added, expected) = each<(List<Text>, List<Text>, List<Text>)>(
+      (["a"], ["b"], ["b noncompliant -22.40"]),
+      (["a", "b"], ["b", "a"], ["b noncompliant -22.40", "a compliant -22.60"]),
+    )
+
+    Peers.repeats = true
+    Peers.answer("a", reading("-22.6", "-3"))
+    Peers.answer("b", reading("-22.4", "-3"))
+    _ = enter_spec("-23", name: "R 128")
+    back_up()
+    add_and_tighten(lost)
+    restore()
+    add_and_tighten(added)
+    expect lines_of(find(""), ["reference", "verdict", "reading.loudness"]) == expected
+    expect not keys_for("b").any(key => keys_for("a").has(key))
+  })
+}
+
 // ## Reports
 
 test "what's given up is reported, and an engineer can have it tried again" {
