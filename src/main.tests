@@ -1283,6 +1283,7 @@ const backup_tools: Sql = """
   create function back_up() returns void language plpgsql as $$
   declare name text;
   begin
+    drop schema if exists backup cascade;
     create schema backup;
     foreach name in array array['spec', 'item', 'ruling', 'snapshot', 'st_call'] loop
       execute format('create table backup.%I as table %I', name, name);
@@ -1341,6 +1342,55 @@ test "a program that's added after a restore doesn't get the reading of one that
     add_and_tighten(added)
     expect lines_of(find(""), ["reference", "verdict", "reading.loudness"]) == expected
     expect not keys_for("b").any(key => keys_for("a").has(key))
+  })
+}
+
+// Some differ only in case, in a space, in how an accent is written, or at the very end.
+const lookalikes: List<Text> = [
+  "a",
+  "A",
+  "a ",
+  "\u{e9}",
+  "e\u{301}",
+  "{"x".repeat(199)}1",
+  "{"x".repeat(199)}2",
+]
+
+type Lookalike = Int where 0 <= it < lookalikes.size
+
+// A program is added, and a new spec has every program tried. Then the database may be backed up,
+// or restored.
+data Shift { added: Lookalike, is_answered: Bool, then: Upkeep }
+type Upkeep = restore | back_up | restart
+
+test "no key is sent for two references, whenever the database is backed up and restored" (
+  shifts: [Shift; 5],
+) {
+  set_time_limit(5m)
+  with_server(meter_timeout: 1s, inserts: [backup_tools], () => {
+    _ = enter_spec("-23")
+    back_up()
+    for shift in shifts {
+      for name in lookalikes {
+        Peers.answer(name, reading("-24.5"), delay: if shift.is_answered { 0s } else { 5s })
+      }
+
+      _ = add_items([item(lookalikes[shift.added], "-24.5")])
+      is_even = admin().get("/specs").int_at("items.size") % 2 == 0
+      expect enter_spec(if is_even { "-23" } else { "-24" }).int_at("requeued") > 0
+      wait(3s)
+      match shift.then {
+        :restore => restore()
+        :back_up => back_up()
+        :restart => restart_after(5h)
+      }
+    }
+
+    var owners = Map<Text, Text>()
+    for order in Peers.orders {
+      reference = order.text_at("reference")
+      expect owners.get_or_insert(key_of(order), reference) == reference
+    }
   })
 }
 
