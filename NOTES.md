@@ -11,7 +11,7 @@
 5. A queued item is never forgotten: it's measured, with growing delays after failures, or it's given up and reported, or a withdrawal cancels it.
 6. Only an engineer changes the spec or the archive, and only staff can read them.
 7. An account has at most one token that works.
-8. A key that the meter is recorded as having answered is never sent again, and no two programs share a key. An item that was given up or cancelled has a new key when it's queued again.
+8. No two programs ever share a key at the meter, even across a restore from a backup. A key that the meter is recorded as having answered is never sent again. A try that got no answer keeps its key, across restarts, copies and upgrades, but an item that was given up or cancelled has a new key when it's queued again.
 9. Entering or withdrawing a spec never makes a search that names no spec, and is under way, repeat a program or switch specs.
 10. A request is refused rather than answered with one of its parameters ignored.
 11. A withdrawal never cancels a measurement that has failed, even if it was since given up and retried, or that the restored spec is waiting for. It cancels every other in the queue.

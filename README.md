@@ -69,9 +69,11 @@ A filter has `=`, `!=`, `<`, `<=`, `>`, `>=`, `in (…)`, `contains`, `and`, `or
 
 **The meter** is sent `POST /measurements` with `{"reference": "news-0412"}`. It has to answer with a 2xx and a reading, in the form above. Anything else is a failure. Each call has an `Idempotency-Key`, and the meter may repeat its answer to one that it has seen. So after a bad status or an invalid reading, the next try has a new key. After a try that got no answer, or that a crash cut short, the next keeps the key, since the meter may have finished that work. But an item that was given up or cancelled always has a new key when it's queued again.
 
+**Backups.** Use Postgres's own tools, and stop the server for a restore. It needs no other step: a key depends on its program's reference, so none is sent for two programs. But a restore forgets the tries since the backup, so a program may be sent one of its own earlier keys, and the meter may repeat that reading or failure.
+
 **Size.** With a million items on four cores, a change of spec took 28 to 35 seconds, of which the database's checks were about 7. After an outage that gave up 570,000 of them, a change that requeued those took 80 seconds, and a retry of them all up to 103. A preview took up to a second, and a withdrawal that cancelled 640,000 measurements took 37 to 48. A write-off took about 10 ms, and a page of either list up to 0.4 seconds. A search of the spec in force took up to about a second, and one of seven specs up to 5. If a report is sorted by a reading, `measured_on` or `verdict`, and a change of spec or a withdrawal comes between its pages, each later page takes about 2. During either, searches and previews go on, and other writes wait for up to 30 minutes, which is as long as a change may take. If it takes over five, a program whose answer was waiting to be saved may be asked for again.
 
-**Upgrading.** Stop the old build first. The migrations check every stored verdict, and give a new key to each item whose last try got a bad answer, which took 19 seconds for 600,000. They also mark each queued item that had been given up, so that no withdrawal cancels it. An older build then won't start, and a search that it began may have to be begun again. If `POST /accounts/1/token` was ever used, the upgrade ends that token.
+**Upgrading.** Stop the old build first. The migrations check every stored verdict, and give a new key to each item whose last try got a bad answer, which took 19 seconds for 600,000. They also mark each queued item that had been given up, so that no withdrawal cancels it. A try that an older build left unanswered keeps its key. Such a key didn't depend on the reference, so if that build ran on a restored database, it may already have sent it for two programs. The upgrade doesn't mend that, or a reading that came of it. An older build then won't start, and a search that it began may have to be begun again. If `POST /accounts/1/token` was ever used, the upgrade ends that token.
 
 ## What's proved
 These hold of the functions that decide, in src/loudness.stet and src/recheck.stet, for every reading and every pair of specs:
@@ -111,7 +113,8 @@ Postgres refuses a commit that breaks one of these, whichever route or job made 
 - That searches, counts and both lists show what's saved, so that each given-up program is in exactly one list, and that a retry takes only the items that it's asked for.
 - That a write-off touches no other program, that its first reason stays, and that only a retry by id or a spec that requeues the program ends it.
 - That a search keeps its spec and its order when a spec is entered or withdrawn between its pages, that a name leaves out withdrawn and restored specs unless their ids are compared too, and that a search which names an unknown spec or a shared name is refused.
-- That no route ignores a query parameter, and that no two programs share a key at the meter.
+- That no route ignores a query parameter.
+- That no two programs share a key at the meter, even across a restore, and that an upgrade keeps an unanswered one.
 - Who a token belongs to, and what each role may do. A stranger's replies don't depend on the archive, and tokens stay out of the log and the database, except as hashes.
 - That changes of spec and withdrawals take turns, and that every other write waits for one.
 - That valid requests are accepted, and that the database's rules refuse what they should.

@@ -161,5 +161,13 @@ pub Migrations is db.Schema {
         create index item_written_off on item (id) where write_off_reason is not null
         """,
     ).block_rollback(),
+    // An older build would send a try that got no answer again under another key.
+    db.step(
+      "add_old_key_number",
+      """
+        alter table item add old_key_number bigint;
+        update item set old_key_number = times_queued where due_at is not null
+        """,
+    ).block_rollback(),
   ]
 }

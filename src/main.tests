@@ -1196,6 +1196,50 @@ test "an upgrade ends the keys that an older build recorded as answered, and no 
   })
 }
 
+test "an upgrade keeps an older build's key just for as long as a try with it is unanswered" {
+  // That build got no answer for a, was killed while it waited for b's, and hadn't asked for c.
+  stored: Sql = """
+    update st_database set id = '00000000-0000-4000-8000-000000000000';
+    insert into spec (name, target, tolerance, peak_ceiling) values ('Tighter', -23, 0.5, -1);
+    with added as (
+      insert into item (reference, title, measured_on, loudness, loudness_uncertainty, true_peak,
+        peak_uncertainty, due_at, times_queued, status, failures, last_error)
+      select name, 'A program', '2021-06-01', -22.45, 0.1, -3, 0.2, now(), 1, status, failed, error
+      from (values
+        ('a', 'retrying', 1, 'no answer from the meter: timed out'),
+        ('b', 'queued', 0, null),
+        ('c', 'queued', 0, null)) tries (name, status, failed, error)
+      returning id)
+    insert into ruling select id, 1, case id when 1 then 'failed' else 'pending' end, true from added;
+    insert into st_call (queue, key, owner, body, added, next, tries, leased, holder)
+    values ('measurements/rows', 'd6e65e967f9e5b6b981d2578a0424b61', 'd4735e3a265e16ee', '2/2',
+      1799363980371, 1799364280394, 1, true, 1)
+    """
+
+  // These are what it sends on that database.
+  (old_a, old_b, old_c) = (
+    "a06e70b4f7a38a39cd327960b4ab54a5",
+    "4d0bb3ad4a96a8434ae62dc0900d74c4",
+    "51f5ce362b6f58ed6276bab268c9bc68",
+  )
+
+  with_upgrade(stored, migrated: 39, () => {
+    wait(2s)
+    for name in ["a", "b", "c"] { Peers.answer(name, "", status: 500) }
+    for _ in 0..2 {
+      restart_after(1h)
+      wait(2s)
+    }
+
+    for (name, old, is_kept) in [("a", old_a, true), ("b", old_b, true), ("c", old_c, false)] {
+      expect keys_for(name) is [unanswered, answered, next]
+        and (unanswered == old) == is_kept
+        and answered == unanswered
+        and next != answered
+    }
+  })
+}
+
 // How a try ends. `is_answer` says whether the meter answered it.
 table Ending  | is_answer: Bool {
   measured    | true

@@ -46,7 +46,7 @@ pub fn run(meter: Meter) {
     begin,
     job => Outcome {
       key_number: job.value.key_number,
-      answer: meter.measure(job.value.reference, job.idempotency_key),
+      answer: meter.measure(job.value.reference, job.value.key(job.idempotency_key)),
     },
     save,
     jobs.Options {
@@ -61,7 +61,11 @@ pub fn run(meter: Meter) {
 }
 
 // A try that this server's own crash cut short is made again, and isn't held against the item.
-fn begin(edit _: Tx, due: Progress, _was_cut_short: Bool) -> Progress? { copy due }
+fn begin(edit tx: Tx, due: Progress, was_cut_short: Bool) -> Progress? {
+  begun = due.before_try(was_cut_short)
+  if begun != due { tx.save(access.items(), due, begun) }
+  begun
+}
 
 fn save(edit tx: Tx, found: Progress?, outcome: Outcome) {
   // The database can't tell whether the meter really answered, so that's proved here.

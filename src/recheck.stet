@@ -1,6 +1,8 @@
 // The rules for an item: its verdict, and what a change of spec, a withdrawal or a measurement does
 // to it. Nothing here reaches the database.
+import codec
 import json { Json }
+import sha256
 import sql { Row }
 import time { Date }
 import ./loudness { Limits, Reading }
@@ -129,7 +131,7 @@ claim every failures: Int {
 // Why a try failed.
 pub type Failure = bad_status(Int) | bad_reading | no_answer(cause: Text)
 
-// The rule `key_follows_tries`, in src/row_rules.stet, goes by the words "no answer".
+// `before_try` and the rule `key_follows_tries` (src/row_rules.stet) go by the words "no answer".
 fn Failure.reason(self) -> Text {
   match self {
     :bad_status(status) => "the meter answered {status}"
@@ -138,8 +140,9 @@ fn Failure.reason(self) -> Text {
   }
 }
 
-// An item, with how its measurement is going. `due_at` is the time of its next try, and the meter's
-// idempotency key is made from its id and `key_number`.
+// An item, with how its measurement is going. `due_at` is the time of its next try, and
+// `key_number` counts its idempotency keys at the meter. `old_key_number` is that of a key which an
+// older build may have sent, and which doesn't depend on the reference.
 pub data Progress {
   item: Item,
   reference: Text,
@@ -148,10 +151,24 @@ pub data Progress {
   last_error: Text?,
   due_at: Moment?,
   key_number: Int,
+  old_key_number: Int?,
 }
 
 // The column keeps the name that earlier builds know it by.
 pub Progress is Row { key_number as "times_queued" }
+
+// An older build's key is only kept to ask again for an answer that never came.
+pub fn Progress.before_try(self, was_cut_short: Bool) -> Progress {
+  is_repeat = was_cut_short or @last_error is some(error) and error.starts_with("no answer")
+  Progress { ..self, old_key_number: if is_repeat { @old_key_number } else { none } }
+}
+
+// The key that the meter is sent. `job_key` is made from the item's id and `key_number`, and after
+// a restore from a backup another program can have both.
+pub fn Progress.key(self, job_key: Str) -> Text {
+  if @old_key_number == @key_number { return job_key }
+  codec.hex(sha256.sha256("{job_key} {@reference}")[..16])
+}
 
 // Whether an answer to this key is still wanted. It isn't if a withdrawal has cancelled that
 // measurement: the item has then left the queue, or come back with a new key.
