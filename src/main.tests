@@ -619,6 +619,45 @@ test "a name that's used again doesn't stop a report or change its spec" {
   })
 }
 
+test "a report that names its spec sorts a program by the reading that it had" {
+  with_server(() => {
+    _ = enter_spec("-23", name: "R 128")
+    _ = add_items([item("a", "-23.56", "-3"), item("c", "-23.52", "-3"), item("d", "-23", "-3")])
+    filter = each("spec_id = 1", `spec_name = "R 128"`, "spec_id <= 1")
+    first = find(filter, "&sort=loudness&limit=1")
+    expect listed(first, "reference") == "a"
+    Peers.answer("a", reading("-23.46", "-3"))
+    Peers.answer("c", reading("-23.6", "-3"))
+    _ = enter_spec("-23", "0.5", name: "Tighter")
+    expect come_to_be("compliant noncompliant compliant")
+    rest = find(filter, "&sort=loudness&limit=10&after={first.text_at("next")}")
+    expect lines_of(rest, ["reference", "reading.loudness"]) == ["c -23.60", "d -23.00"]
+    expect listed(find(filter, "&sort=loudness"), "reference") == "c a d"
+  })
+}
+
+test "it sorts a requeued program as given up, under just the specs that had given it up" {
+  with_server(() => {
+    for name in ["a", "b"] { Peers.answer(name, "", status: 404) }
+    _ = enter_spec("-23", name: "R 128")
+    levels = [("a", "-22.45"), ("b", "-22.45"), ("d", "-23"), ("e", "-30")]
+    _ = add_items(levels.map(((name, level)) => item(name, level, "-3")))
+    _ = enter_spec("-23", "0.5", name: "Tighter")
+    wait_out_the_delays()
+    expect come_to_be("given_up given_up compliant noncompliant")
+    (filter, limit, expected) = each<(Str, Int, List<Text>)>(
+      ("spec_id = 2", 2, ["b 2 pending", "e 2 noncompliant"]),
+      ("spec_id in (1, 2)", 5, ["b 2 pending", "e 1 noncompliant", "e 2 noncompliant"]),
+    )
+
+    first = find(filter, "&sort=verdict&limit={limit}")
+    expect rulings_on(first).last_items(2) == ["d 2 compliant", "a 2 given_up"]
+    Peers.answers.clear()
+    expect enter_spec("-23", name: "Wide").int_at("requeued") == 2
+    expect rulings_on(find(filter, "&sort=verdict&after={first.text_at("next")}")) == expected
+  })
+}
+
 type SpecName = north | south | east
 type SpecNames = List<SpecName> where 1 <= it.size <= 3
 type SpecId = Int where 0 <= it <= 3
