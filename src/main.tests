@@ -543,14 +543,14 @@ fn interrupt(interruption: Interruption) {
 }
 
 // Reads a report a program at a time, and compares it with one that was read all at once.
-fn check_report(sort: Str, between_pages: [Interruption?; 5]) {
+fn check_report(filter: Str, sort: Str, between_pages: [Interruption?; 5]) {
   with_given_up(() => {
     _ = add_items([item("loud", "-22.5"), item("soft", "-24.5"), item("faint", "-25.5", "-7")])
-    whole = find("", "&sort={sort}")
-    var page = find("", "&sort={sort}&limit=1"), ids = listed(page, "id")
+    whole = find(filter, "&sort={sort}")
+    var page = find(filter, "&sort={sort}&limit=1"), ids = listed(page, "id")
     for between in between_pages {
       if between is some(interruption) { interrupt(interruption) }
-      page = find("", "&sort={sort}&limit=1&after={page.text_at("next")}")
+      page = find(filter, "&sort={sort}&limit=1&after={page.text_at("next")}")
       expect listed(page, "spec_id") == "1"
       ids += " {listed(page, "id")}"
     }
@@ -565,14 +565,15 @@ test "whatever specs are entered, a report has each program once, under one spec
   between_pages: [Interruption?; 5],
 ) {
   set_time_limit(5m)
-  check_report(if is_descending { "-{fields[field]}" } else { copy fields[field] }, between_pages)
+  check_report("", "{if is_descending { "-" } else { "" }}{fields[field]}", between_pages)
 }
 
 test "that holds for a sort by any field, when every program that's measured again changes" {
   set_time_limit(5m)
   first = Interruption { target: -30, sound: :near_edge }
   second = Interruption { target: -23, sound: :faint }
-  check_report("{each("", "-")}{each(fields)}", [none, first, none, second, none])
+  sort = "{each("", "-")}{each(fields)}"
+  check_report(each("", "spec_id = 1"), sort, [none, first, none, second, none])
 }
 
 // ## Searches that name a spec
@@ -2418,4 +2419,69 @@ test "it agrees on whatever follows a write-off" (actions: FewActions) {
   set_time_limit(5m)
   opening: List<Action> = [:outage, :write_off(0, :erased), :write_off(1, :mislaid)]
   play_all(opening + actions)
+}
+
+// ## Searches that are under way
+
+// `rest` is each result after the first page, as its id and its spec, when those were last read.
+data OpenSearch { filter: Text, more: Text, rest: List<Text> = [] }
+
+// Whatever was still to come still is, in the same order. Anything else is under `new_spec`.
+fn OpenSearch.check_rest(edit self, new_spec: Int) {
+  now = lines_of(find(@filter, @more), ["id", "spec_id"])
+  expect now.filter(line => not line.ends_with(" {new_spec}")) == @rest
+  @rest = now
+}
+
+// What specs and their measurements do. A retry may move a result, so that's left out.
+type Recheck = enter(Band) | withdraw | measure([Sound?; 4]) | outage
+type Rechecks = List<Recheck> where it.size <= 6
+
+fn check_open_searches(earlier: [Action], rechecks: [Recheck]) {
+  with_server(() => {
+    var archive = Archive()
+    opening: [Action] = [:enter(:house), :add(:loud), :add(:soft), :add(:faint), :enter(:quiet)]
+    for action in opening + earlier { play(edit archive, action) }
+
+    // So may a measurement that's already waiting.
+    if archive.queue_size() > 0 { play(edit archive, :outage) }
+
+    var searches = List<OpenSearch>()
+    for filter in ["", "spec_id = 1", "spec_id in (1, 2)", "spec_id >= 1"] {
+      for sort in ["verdict", "-verdict", "loudness", "-measured_on,verdict"] {
+        more = "&sort={sort}&after={find(filter, "&sort={sort}&limit=1").text_at("next")}"
+        rest = lines_of(find(filter, more), ["id", "spec_id"])
+        searches.push(OpenSearch { filter, more, rest })
+      }
+    }
+
+    for step in rechecks {
+      next_id = archive.id_in_force() + 1
+      play(edit archive, match step {
+        :enter(band) => :enter(band)
+        :withdraw => :withdraw
+        :measure(answers) => :measure(answers)
+        :outage => :outage
+      })
+
+      for edit open in searches { open.check_rest(new_spec: next_id) }
+    }
+  })
+}
+
+test "no spec or withdrawal moves a result in any search, and nor does what it has measured" (
+  earlier: FewActions,
+  rechecks: Rechecks,
+) {
+  set_time_limit(5m)
+  check_open_searches(earlier, rechecks)
+}
+
+// Drawn steps seldom give a program up twice, or cancel it under a spec that a search has taken in.
+test "that holds under the specs that a search takes in, however their measurements end" {
+  set_time_limit(5m)
+  earlier = each<List<Action>>([], [:outage, :enter(:house)], [:measure([Sound.loud; 4])])
+  ending = each<Recheck>(:withdraw, :outage, :measure([Sound.soft, none, Sound.loud, none]))
+  last: Recheck = :measure([Sound.faint, Sound.loud, Sound.soft, none])
+  check_open_searches(earlier, [:enter(:wide), :enter(:wide), ending, :enter(:streaming), last])
 }
