@@ -12,7 +12,7 @@
 6. Only an engineer changes the spec or the archive, and only staff can read them.
 7. An account has at most one token that works.
 8. No two programs ever share a key at the meter, even across a restore from a backup. A key that the meter is recorded as having answered is never sent again. A try that got no answer keeps its key, across restarts, copies and upgrades, but an item that was given up or cancelled has a new key when it's queued again.
-9. Entering or withdrawing a spec never makes a search that names no spec, and is under way, repeat a program or switch specs.
+9. Entering or withdrawing a spec never moves a result between the pages of any search that's under way, and never makes one that names no spec switch specs.
 10. A request is refused rather than answered with one of its parameters ignored.
 11. A withdrawal never cancels a measurement that has failed, even if it was since given up and retried, or that the restored spec is waiting for. It cancels every other in the queue.
 12. An answer to a cancelled measurement is ignored, even if the item has been queued again.
@@ -30,8 +30,7 @@
 - Items can't be added until there's a spec. They and specs are never edited or deleted, except that a measurement replaces an item's reading, an item can be written off, and a spec can be withdrawn.
 - An item that's added is judged by its stored reading, and has no verdict under earlier specs.
 - A search always shows the item's latest reading, so an old spec's verdict may come from an earlier one.
-- A search that names no spec sorts a program by what it had before a later spec queued it, though it filters by, and shows, what it has now. A measurement that was already waiting, or a retry, can still move a program between pages that are sorted by reading, `measured_on` or `verdict`.
-- Any search that's sorted by `verdict` sorts a program that was cancelled after its first page as pending.
+- Any search that's sorted by `verdict` sorts a program that was cancelled after its first page as pending, and a result under a spec that was entered since then by the verdict that it first had.
 - `restores` is the id of the entry that was replaced, which may itself restore another. Withdrawing the entry withdraws all of those.
 - A preview doesn't wait for a change that's under way, and answers for the archive as it was before that.
 - A withdrawal doesn't break off a call to the meter. The call keeps its slot until it ends, and its program's next measurement waits for it.

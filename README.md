@@ -63,6 +63,8 @@ Each measurement in the queue is cancelled, unless the restored spec is waiting 
 
 **Searches.** A result is an item with its verdict under one spec. That's the spec that was in force for the search's first page, unless the filter names `spec_id` or `spec_name` anywhere. A value that's compared with one of those by `=`, `!=` or `in` has to pick out exactly one spec, or the search gets a 400 that gives the value. Several specs may have one name, and the 400 then gives their ids. But a search by a name leaves out the specs of that name that have been withdrawn or restored, and doesn't count them. Search for those by id: a spec whose id is compared in one of those ways isn't left out, though the name still has to pick out one. All that is judged at the first page, so a withdrawal, or a name that's used again later, doesn't stop a report or change its spec.
 
+Entering or withdrawing a spec never moves a result between a search's pages. Whichever specs it names, a search sorts a result by what it had before a later spec queued it, though it filters by, and shows, what it has now. But a measurement that was already waiting at the first page, or a retry, may still move a program, so that it's repeated or missed, if the sort is by a reading, `measured_on` or `verdict`. During a recheck, the safe sorts are `id`, which is the default, `reference`, `title`, `aired_on`, `spec_id`, `spec_name` and `was_requeued`.
+
 A result always shows the item's latest reading. So beware that a verdict under an old spec may have come from an earlier reading, and the one beside it may contradict it.
 
 A filter has `=`, `!=`, `<`, `<=`, `>`, `>=`, `in (…)`, `contains`, `and`, `or` and `not`, and a sort looks like `-aired_on,title`. The fields are `verdict`, `spec_id`, `spec_name`, `was_requeued`, `aired_on`, `measured_on`, `id`, `reference`, `title` and the four of a reading.
@@ -112,7 +114,7 @@ Postgres refuses a commit that breaks one of these, whichever route or job made 
 - That each queued item is tried when it's due, and measured once, and which of the meter's answers count as a reading.
 - That searches, counts and both lists show what's saved, so that each given-up program is in exactly one list, and that a retry takes only the items that it's asked for.
 - That a write-off touches no other program, that its first reason stays, and that only a retry by id or a spec that requeues the program ends it.
-- That a search keeps its spec and its order when a spec is entered or withdrawn between its pages, that a name leaves out withdrawn and restored specs unless their ids are compared too, and that a search which names an unknown spec or a shared name is refused.
+- That every search keeps its spec and its order when a spec is entered or withdrawn between its pages, that a name leaves out withdrawn and restored specs unless their ids are compared too, and that a search which names an unknown spec or a shared name is refused.
 - That no route ignores a query parameter.
 - That no two programs share a key at the meter, even across a restore, and that an upgrade keeps an unanswered one.
 - Who a token belongs to, and what each role may do. A stranger's replies don't depend on the archive, and tokens stay out of the log and the database, except as hashes.

@@ -169,5 +169,24 @@ pub Migrations is db.Schema {
         update item set old_key_number = times_queued where due_at is not null
         """,
     ).block_rollback(),
+    // Only a search's sort reads these. `first_verdict` is null until the verdict changes, and
+    // `reopened_by` is the last spec that changed it from given up to pending. A snapshot's status
+    // used to say that, but not of which specs: it's those since the item was last measured.
+    db.step(
+      "add_earlier_verdicts",
+      """
+        alter table ruling add first_verdict text, add reopened_by bigint;
+        with queued as (
+          select *, max(spec_id) filter (where status = 'measured')
+            over (partition by item_id order by spec_id) as opened_by
+          from snapshot),
+        reopened as (
+          select item_id, coalesce(opened_by, min(spec_id) - 1) as first_id, max(spec_id) as last_id
+          from queued where status = 'given_up' group by item_id, opened_by)
+        update ruling set reopened_by = last_id from reopened
+        where ruling.item_id = reopened.item_id and first_id <= spec_id and spec_id < last_id;
+        alter table snapshot drop status
+        """,
+    ).block_rollback(),
   ]
 }

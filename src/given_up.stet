@@ -54,7 +54,7 @@ fn retry_all(_: Engineer, edit tx: Tx) -> Retried {
 }
 
 fn retry(edit tx: Tx, ids: [Int]) -> Retried {
-  measuring.queue(edit tx, ids)
+  measuring.queue(edit tx, ids, spec_id: none)
   Retried { retried: ids.size }
 }
 

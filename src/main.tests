@@ -659,6 +659,27 @@ test "it sorts a requeued program as given up, under just the specs that had giv
   })
 }
 
+test "an upgrade works out which specs had given up on what an older build requeued" {
+  // Spec 2 had it measured. Spec 3 queued it again, and specs 4 and 5 each found it given up.
+  stored: Sql = """
+    insert into spec (name, target, tolerance, peak_ceiling)
+    select 'House', -23 - n % 2, 1, -1 from generate_series(1, 5) n;
+    with added as (
+      insert into item (reference, title, measured_on, loudness, loudness_uncertainty, true_peak,
+        peak_uncertainty)
+      values ('poem', 'Poem', '2021-06-01', -23.05, 0.1, -6, 0.2) returning id)
+    insert into ruling select added.id, spec.id, 'compliant', spec.id > 1 from added, spec;
+    insert into snapshot
+    select n, 1, case when n < 4 then 'measured' else 'given_up' end, '2021-06-01', -23.05, 0.1, -6, 0.2
+    from generate_series(2, 5) n
+    """
+
+  with_upgrade(stored, migrated: 39, () => {
+    expect test_db.rows("select coalesce(reopened_by, 0) from ruling order by spec_id")
+      == [["0"], ["0"], ["5"], ["5"], ["0"]]
+  })
+}
+
 type SpecName = north | south | east
 type SpecNames = List<SpecName> where 1 <= it.size <= 3
 type SpecId = Int where 0 <= it <= 3

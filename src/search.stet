@@ -36,7 +36,7 @@ data Found is Json, Row {
 fn search(_: Staff, wanted: Search, paging: owned.Wanted<200>) -> Page<Found> {
   var filter = filters.everything()
   if not wanted.filter.is_blank() { filter = filters.parse(wanted.filter) }
-  var sort = filters.parse_sort(wanted.sort)
+  sort = filters.parse_sort(wanted.sort)
   paths = filter.paths() else fail error.bad_request("The filter has a name that leads nowhere.")
   if paths.any(is_steady) or sort.any(key => is_steady(key.path)) {
     fail error.bad_request("No field's name begins with steady_.")
@@ -49,27 +49,29 @@ fn search(_: Staff, wanted: Search, paging: owned.Wanted<200>) -> Page<Found> {
   }
 
   place = place_of(paging.page())
-  names_spec = paths.any(path => path is ["spec_id"] | ["spec_name"])
-  if names_spec {
+  if paths.any(path => path is ["spec_id"] | ["spec_name"]) {
     if place.page.after is none { spec_mentions.require_clear(filter, place.spec_id) }
     filter = spec_mentions.without_namesakes(filter, place.spec_id)
-    sort = sort.map(key => held_steady(key, ["verdict"]))
   } else {
     // Otherwise an old spec's verdict could be taken for today's.
     filter = :all_of([filter, filters.compare("spec_id", :equal, :int(place.spec_id))])
-    sort = sort.map(key => held_steady(key, moving_fields))
   }
 
-  if place.is_current(names_spec) {
+  if place.is_current() {
     page = read_page(filter, sort, place, :latest)
-    if place.is_current(names_spec) { return page }  // Otherwise the spec changed as it was read.
+    if place.is_current() { return page }  // Otherwise the spec changed as it was read.
   }
 
-  read_page(filter, sort, place, if names_spec { :before_withdrawals } else { :before_changes })
+  read_page(filter, sort, place, :before_changes)
 }
 
 fn read_page(filter: Filter, sort: [Sort], place: Place, sorted_by: SortedVerdict) -> Page<Found> {
-  query = db_query.build("items", filter, sort, _ => searchable(place.spec_id, sorted_by))
+  query = db_query.build(
+    "items",
+    filter,
+    sort.map(held_steady),
+    _ => searchable(place.spec_id, sorted_by),
+  )
   page = query.page<Found>(place.page)
   Page { items: page.items, next: page.next.map(rest => "{place.spec_id}.{rest}") }
 }
@@ -105,21 +107,16 @@ fn place_of(wanted: db.PageRequest) -> Place {
   fail error.bad_request("after has to be the value of next from an earlier page")
 }
 
-// Whether nothing has happened since the first page that the sort has to allow for. A search that
-// names a spec only allows for withdrawals.
-fn Place.is_current(self, names_spec: Bool) -> Bool {
-  if not names_spec { return @spec_id == id_in_force() }
-  db.one<Int>(
-    "select id from {access.specs()} where id > {@spec_id} and restores is not null limit 1"
-  ) is none
-}
+// Whether no spec has been entered or withdrawn since the first page.
+fn Place.is_current(self) -> Bool { @spec_id == id_in_force() }
 
 // No spec has the id 0, and until there's a spec the archive is empty.
 fn id_in_force() -> Int { db.one<Spec>(specs.in_force())?.id else 0 }
 
 // A later spec can have a program measured again, which would move it among a search's pages. So
 // it's sorted by what it had before that spec queued it. Likewise, one that a later withdrawal
-// cancelled is sorted as pending. Clients can't name these fields.
+// cancelled is sorted as pending, and a result under a later spec by the verdict that it began
+// with. Clients can't name these fields.
 data Steady is Row {
   steady_measured_on: Date,
   steady_loudness: Level,
@@ -127,11 +124,10 @@ data Steady is Row {
   steady_true_peak: Level,
   steady_peak_uncertainty: Margin,
   steady_verdict: Verdict,
-  uncancelled_verdict: Verdict,
 }
 
-// They're all the same for a search that's current, and the latest has an index.
-type SortedVerdict = latest | before_withdrawals | before_changes
+// They're the same for a search that's current, and the latest has an index.
+type SortedVerdict = latest | before_changes
 
 fn is_steady(path: [Text]) -> Bool { path.any(name => name.starts_with("steady_")) }
 
@@ -139,10 +135,10 @@ const moving_fields: List<Text> = [
   "measured_on", "loudness", "loudness_uncertainty", "true_peak", "peak_uncertainty", "verdict",
 ]
 
-fn held_steady(key: Sort, fields: [Text]) -> Sort {
+fn held_steady(key: Sort) -> Sort {
   Sort {
     ..key,
-    path: key.path.map(name => if fields.has(name) { "steady_{name}" } else { copy name }),
+    path: key.path.map(name => if moving_fields.has(name) { "steady_{name}" } else { copy name }),
   }
 }
 
@@ -150,7 +146,7 @@ fn held_steady(key: Sort, fields: [Text]) -> Sort {
 
 data Searchable is Row { found: Found, steady: Steady }
 
-// The steady columns are only right for the rulings under `spec_id`.
+// `spec_id` was in force for the first page.
 fn searchable(spec_id: Int, sorted_by: SortedVerdict) -> db_query.Table {
   rows: sql.Rows<Searchable> = """
     select item.*, ruling.spec_id, spec.name as spec_name, ruling.verdict, ruling.was_requeued,
@@ -160,12 +156,11 @@ fn searchable(spec_id: Int, sorted_by: SortedVerdict) -> db_query.Table {
       coalesce(was.true_peak, item.true_peak) as steady_true_peak,
       coalesce(was.peak_uncertainty, item.peak_uncertainty) as steady_peak_uncertainty,
       case
+        when ruling.spec_id > {spec_id} and ruling.first_verdict is not null then ruling.first_verdict
         when ruling.cancelled_by > {spec_id} then 'pending'
-        when was.status = 'given_up' then 'given_up'
+        when ruling.reopened_by > {spec_id} then 'given_up'
         else ruling.verdict
-      end as steady_verdict,
-      case when ruling.cancelled_by > {spec_id} then 'pending' else ruling.verdict end
-        as uncancelled_verdict
+      end as steady_verdict
     from {access.rulings()}
     join {access.items()} on item.id = ruling.item_id
     join {access.specs()} on spec.id = ruling.spec_id
@@ -197,7 +192,6 @@ fn searchable(spec_id: Int, sorted_by: SortedVerdict) -> db_query.Table {
       column("steady_peak_uncertainty", :decimal),
       match sorted_by {
         :latest => column("verdict", :text, named: "steady_verdict")
-        :before_withdrawals => column("uncancelled_verdict", :text, named: "steady_verdict")
         :before_changes => column("steady_verdict", :text)
       },
     ],
