@@ -2290,6 +2290,41 @@ test "no route ignores any other parameter" (name: ParameterName) {
   check_not_ignored(name.percent_encode(), alongside: "")
 }
 
+// ## Bodies
+
+fn refuses_body(reply: Reply) -> Bool { reply.status() == 400 and reply.contains("takes no body") }
+
+test "a retry or a withdrawal with a body is refused, after its caller and before its id" {
+  with_server(() => {
+    lose_recordings()
+    sam = add_account("sam", "staff")
+    for (path, body) in [
+      ("/given-up/retry", `{"ids": [1]}`),
+      ("/given-up/1/retry", `{"dry_run": true}`),
+      ("/given-up/99/retry", `{"dry_run": true}`),
+      ("/specs/2/withdraw", `{"dry_run": true}`),
+    ] {
+      expect refuses_body(admin().post(path, body))
+      expect sam.post(path, body).status() == 403 and anonymous().post(path, body).status() == 401
+    }
+
+    expect both_lists() == ("a b c", "") and listed(admin().get("/specs"), "id") == "2 1"
+    expect admin().post("/given-up/1/retry", "").int_at("retried") == 1
+    expect admin().post("/given-up/retry", `{}`).int_at("retried") == 2
+  })
+}
+
+test "so is a search or a new token, but not the health check" {
+  with_server(() => {
+    sam = add_account("sam", "staff")
+    expect refuses_body(admin().post("/accounts/2/token", `{"expires": "1h"}`))
+    expect sam.post("/accounts/2/token", `{"expires": "1h"}`).status() == 403
+    expect sam.get("/items").status() == 200
+    expect refuses_body(sam.call("GET", "/items", "sort=title", :form))
+    expect anonymous().call("GET", "/healthz", "sort=title", :form).status() == 200
+  })
+}
+
 // ## Against a plain model
 
 type Slot = Int where 0 <= it <= 3  // The server asks for four measurements at once.
