@@ -2325,6 +2325,49 @@ test "so is a search or a new token, but not the health check" {
   })
 }
 
+// No route has a use for this body, so any reply but a refusal shows that it was ignored.
+fn check_body_not_ignored(body: [u8]) {
+  with_given_up(() => {
+    _ = add_account("sam", "staff")
+    _ = enter_spec("-24")
+    before = saved_rows()
+    for (method, route) in scenarios.served_routes().filter(served => served.1 != "/healthz") {
+      path = route.replace(":id", "2")
+      reply = admin().call_with_bytes(method, path, body)
+      if method == "POST" and not valid_body(route).is_empty() {
+        expect reply.status() == if body.size > 65_536 and route != "/items" { 413 } else { 400 }
+        with_more = valid_body(route).trim_suffix("}") + `,"dry_run":true}`
+        expect admin().post(path, with_more).status() == 400
+      } else {
+        expect refuses_body(reply)
+      }
+
+      expect anonymous().call_with_bytes(method, path, body).status() == 401
+    }
+
+    expect saved_rows() == before
+  })
+}
+
+test "no route ignores a body" (body: List<u8>) {
+  set_time_limit(5m)
+  if not body.is_empty() and body != `{}`.bytes { check_body_not_ignored(body) }
+}
+
+test "that holds for one that's nearly empty, or too large for most routes" {
+  check_body_not_ignored(each<Text>(" ", `{ }`, "\{}\n", `{}{}`, "[]", "null", "x".repeat(70_000)))
+}
+
+test "every route that takes no body accepts an empty object" {
+  with_given_up(() => {
+    _ = add_account("sam", "staff")
+    _ = enter_spec("-24")
+    routes = scenarios.served_routes()
+    (method, route) = each(routes.filter(served => served.0 == "GET" or valid_body(served.1) == ""))
+    expect admin().call(method, route.replace(":id", "2"), `{}`).status() is 200 | 201
+  })
+}
+
 // ## Against a plain model
 
 type Slot = Int where 0 <= it <= 3  // The server asks for four measurements at once.
