@@ -13,7 +13,7 @@
 7. An account has at most one token that works.
 8. No two programs ever share a key at the meter, even across a restore from a backup. A key that the meter is recorded as having answered is never sent again. A try that got no answer keeps its key, across restarts, copies and upgrades, but an item that was given up or cancelled has a new key when it's queued again.
 9. Entering or withdrawing a spec never moves a result between the pages of any search that's under way, and never makes one that names no spec switch specs.
-10. A request is refused rather than answered with one of its parameters ignored.
+10. A request is refused rather than answered with a parameter or its body ignored.
 11. A withdrawal never cancels a measurement that has failed, even if it was since given up and retried, or that the restored spec is waiting for. It cancels every other in the queue.
 12. An answer to a cancelled measurement is ignored, even if the item has been queued again.
 13. A preview changes nothing, and its numbers are what entering the spec at that moment would give.
@@ -38,6 +38,7 @@
 - Any failure counts toward the six, so an outage of the meter uses up tries, and an engineer retries them all afterwards. A try that this server's own crash cuts short doesn't count, and is made again within about five minutes.
 - A bad status is an answer even if its body breaks off, and so is a reply that's too large. A 2xx that breaks off is no answer, so it keeps its key.
 - A write-off's reason is kept as it was sent, even if it's only spaces. A bad reason gets its 400 before an id gets its 404.
+- A route that takes no body gives its 400 for a body of any size, and for one that's only spaces.
 - A token is checked when a request arrives, so a write that's waiting for a change is saved even if its token is replaced meanwhile.
 - A search that compares `verdict` for equality with a word that isn't a verdict is refused. So is one that compares `spec_id` or `spec_name` with `null`, which picks out no spec.
 - A spec whose id a filter compares by `=`, `!=` or `in` is never left out for its name, wherever in the filter that is. Another comparison, such as `spec_id <= 2`, doesn't bring back a withdrawn or restored spec.

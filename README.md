@@ -29,7 +29,7 @@ Enter the spec that's in force, add the archive, and then change the spec:
     api /items -G --data-urlencode 'filter=spec_id = 2 and verdict != "compliant" and aired_on >= 2020-01-01'
 
 ## Routes
-Each takes a bearer token. An admin may do what an engineer may, and an engineer what staff may. A list gives up to 200 `items`, or `limit`, and a `next` to pass as `after`. A write to the specs or the archive that repeats an `Idempotency-Key` header gets the first reply. A query parameter that a route doesn't take gets a 400 with its name, except at `/healthz`.
+Each takes a bearer token. An admin may do what an engineer may, and an engineer what staff may. A list gives up to 200 `items`, or `limit`, and a `next` to pass as `after`. A write to the specs or the archive that repeats an `Idempotency-Key` header gets the first reply. A query parameter that a route doesn't take gets a 400 with its name. A route that takes no body gives a 400 for one, unless it's empty or exactly `{}`. Both come after a 401 or a 403, and before an id's 404, and neither applies to `/healthz`.
 
 | Route | Who | |
 |-|-|-|
@@ -115,7 +115,7 @@ Postgres refuses a commit that breaks one of these, whichever route or job made 
 - That searches, counts and both lists show what's saved, so that each given-up program is in exactly one list, and that a retry takes only the items that it's asked for.
 - That a write-off touches no other program, that its first reason stays, and that only a retry by id or a spec that requeues the program ends it.
 - That every search keeps its spec and its order when a spec is entered or withdrawn between its pages, that a name leaves out withdrawn and restored specs unless their ids are compared too, and that a search which names an unknown spec or a shared name is refused.
-- That no route ignores a query parameter.
+- That no route ignores a query parameter or a body.
 - That no two programs share a key at the meter, even across a restore, and that an upgrade keeps an unanswered one.
 - Who a token belongs to, and what each role may do. A stranger's replies don't depend on the archive, and tokens stay out of the log and the database, except as hashes.
 - That changes of spec and withdrawals take turns, and that every other write waits for one.

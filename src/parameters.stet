@@ -1,4 +1,6 @@
-// The library ignores a query parameter that a handler doesn't read, so it's refused here first.
+// The library ignores a query parameter or a body that a handler doesn't read, so those are refused
+// here first.
+import error
 import url
 import server/http
 import ./refusals
@@ -13,7 +15,20 @@ fn taken_by(method: Str, pattern: Str) -> List<Text> {
   }
 }
 
-// The usual order of refusals, with one more. The health check doesn't come this way.
+fn takes_body(method: Str, pattern: Str) -> Bool {
+  method == "POST"
+    and pattern is "/accounts" | "/items" | "/specs" | "/specs/preview" | "/given-up/:id/write-off"
+}
+
+// Some clients send this with every POST, so it counts as no body.
+const empty_object: Str = `{}`
+
+fn has_body(edit arrived: http.Arrived<Text>, steps: http.OrderSteps<Text>) -> Bool {
+  arrived.read_body(steps, empty_object.size) catch error.Error { status: 413, .. } { return true }
+  not arrived.body().is_empty() and arrived.body() != empty_object.bytes
+}
+
+// The usual order of refusals, with two more. The health check doesn't come this way.
 pub data RefuseUnknown {}
 
 pub RefuseUnknown is http.Order<Text> {
@@ -26,6 +41,11 @@ pub RefuseUnknown is http.Order<Text> {
       arrived.require_caller()
       message = "This route doesn't take the parameter \"{unknown.name}\"."
       fail refusals.quoting("the query has an unknown parameter", message)
+    }
+
+    if not takes_body(route.method, arrived.pattern(route)) {
+      arrived.require_caller()
+      if has_body(edit arrived, steps) { fail error.bad_request("This route takes no body.") }
     }
 
     arrived.run(steps, route)
