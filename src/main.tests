@@ -858,6 +858,31 @@ test "an answer that isn't a reading is a failure, and the next try can mend it"
   })
 }
 
+test "a reading that the meter says is another program's is a failure" {
+  with_server(() => {
+    for (name, more) in [
+      ("a", `"reference":"a","range":7`),
+      ("b", `"reference":"a"`),
+      ("c", `"reference":null`),
+      ("d", `"reference":4`),
+    ] {
+      Peers.answer(name, reading("-22.6", "-3").trim_suffix("}") + ",{more}}")
+    }
+
+    _ = enter_spec("-23", name: "R 128")
+    add_and_tighten(["a", "b", "c", "d"])
+    expect lines_of(find("spec_id = 2"), ["verdict", "reading.loudness"])
+      == ["compliant -22.60", "failed -22.45", "compliant -22.60", "failed -22.45"]
+
+    wait_out_the_delays()
+    expect come_to_be("compliant given_up compliant given_up")
+    expect tries_of("b") == 6 and Set.of(keys_for("b")).size == 6
+    report = admin().get("/given-up")
+    expect listed(report, "reference") == "b d"
+    expect report.text_at("items.0.last_error").contains("the reference differs")
+  })
+}
+
 test "the delays grow, and the sixth failure is the last" {
   with_server(() => {
     Peers.answer("poem", "", status: 500)
