@@ -883,6 +883,63 @@ test "a reading that the meter says is another program's is a failure" {
   })
 }
 
+// What an answer gives as its `reference`. `is_taken` says whether its reading should be saved.
+table Label  | is_taken: Bool {
+  missing    | true
+  null       | true
+  same       | true
+  escaped    | true
+  nested     | true
+  other      | false
+  empty      | false
+  padded     | false
+  upper_case | false
+  unquoted   | false
+  in_list    | false
+  in_object  | false
+  flag       | false
+  twice      | false
+}
+
+// The fields to add to a reading of the program "1e2", which is also a number in JSON.
+fn Label.fields(self, other: Str) -> Text {
+  match self {
+    :missing => ""
+    :null => `"reference": null ,`
+    :same => `"reference":"1e2",`
+    :escaped => `"reference":"1\u00652",`
+    :nested => `"tape":{"reference":"x"},"Reference":"x",`
+    :other => "\"reference\":{json.quote(other)},"
+    :empty => `"reference":"",`
+    :padded => `"reference":"1e2 ",`
+    :upper_case => `"reference":"1E2",`
+    :unquoted => `"reference":1e2,`
+    :in_list => `"reference":["1e2"],`
+    :in_object => `"reference":{"reference":"1e2"},`
+    :flag => `"reference":false,`
+    :twice => `"reference":"1e2","reference":"x","reference":"1e2",`
+  }
+}
+
+fn check_label(label: Label, other: Str) {
+  with_server(() => {
+    extra = "\"error\":{json.quote(other)},"
+    Peers.answer("1e2", "\{{label.fields(other)}{extra}{reading("-22.6", "-3")[1..]}")
+    _ = enter_spec("-23")
+    add_and_tighten(["1e2"])
+    is_taken = label.is_taken or label == :other and other == "1e2"
+    expect lines_of(find(""), ["verdict", "reading.loudness"])
+      == [if is_taken { "compliant -22.60" } else { "failed -22.45" }]
+  })
+}
+
+test "a reading is saved just if it names its own program or none, whatever else the answer has" (
+  other: Text,
+) {
+  set_time_limit(5m)
+  check_label(each(Label.all), other)
+}
+
 test "the delays grow, and the sixth failure is the last" {
   with_server(() => {
     Peers.answer("poem", "", status: 500)
