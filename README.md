@@ -69,7 +69,9 @@ A result always shows the item's latest reading. So beware that a verdict under 
 
 A filter has `=`, `!=`, `<`, `<=`, `>`, `>=`, `in (…)`, `contains`, `and`, `or` and `not`, and a sort looks like `-aired_on,title`. The fields are `verdict`, `spec_id`, `spec_name`, `was_requeued`, `aired_on`, `measured_on`, `id`, `reference`, `title` and the four of a reading.
 
-**The meter** is sent `POST /measurements` with `{"reference": "news-0412"}`. It has to answer with a 2xx and a reading, in the form above. Anything else is a failure. Each call has an `Idempotency-Key`, and the meter may repeat its answer to one that it has seen. So after a bad status or an invalid reading, the next try has a new key. After a try that got no answer, or that a crash cut short, the next keeps the key, since the meter may have finished that work. But an item that was given up or cancelled always has a new key when it's queued again.
+**The meter** is sent `POST /measurements` with `{"reference": "news-0412"}`. It has to answer with a 2xx and a reading, in the form above. Anything else is a failure. The answer needn't have a `reference`, and null counts as none. But if it has one that isn't exactly the text asked for, its reading is invalid, and the error says that the reference differs. Any other extra field is ignored, even `error`.
+
+Each call has an `Idempotency-Key`, and the meter may repeat its answer to one that it has seen. So after a bad status or an invalid reading, the next try has a new key. After a try that got no answer, or that a crash cut short, the next keeps the key, since the meter may have finished that work. But an item that was given up or cancelled always has a new key when it's queued again.
 
 **Backups.** Use Postgres's own tools, and stop the server for a restore. It needs no other step: a key depends on its program's reference, so none is sent for two programs. But a restore forgets the tries since the backup, so a program may be sent one of its own earlier keys, and the meter may repeat that reading or failure.
 

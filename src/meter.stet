@@ -23,7 +23,7 @@ pub type Answer = measured(Reading) | failed(Failure)
 data Order is Json { reference: Text }
 
 pub fn Meter.measure(self, reference: Str, key: Str) -> Answer {
-  answer_in(@api.send("/measurements", web.Request {
+  answer_for(reference, @api.send("/measurements", web.Request {
     method: "POST",
     headers: [("idempotency-key", key)],
     body: :json(json.encode(Order { reference })),
@@ -32,22 +32,32 @@ pub fn Meter.measure(self, reference: Str, key: Str) -> Answer {
   }))
 }
 
-fn answer_in(sent: web.SendResult) -> Answer {
+fn answer_for(reference: Str, sent: web.SendResult) -> Answer {
   if sent.status() is some(status) and not (200 <= status <= 299) {
     return :failed(:bad_status(status))
   }
 
   match sent {
-    :response(response) => {
-      reading = json.decode<Reading>(response.body) catch _ { return :failed(:bad_reading) }
-      :measured(reading)
-    }
+    :response(response) => reading_for(reference, response.body) catch _ { :failed(:bad_reading) }
     :too_large(_, _) => :failed(:bad_reading)
     // That includes a 2xx that broke off, since its reading may be had by asking again.
     else => :failed(:no_answer(sent.describe()))
   }
 }
 
-expect answer_in(:truncated(500, :stalled)) is :failed(:bad_status(500))
-expect answer_in(:truncated(200, :stalled)) is :failed(:no_answer(_))
-expect answer_in(:lost(:no_response)) is :failed(:no_answer(_))
+// An answer may say which program it's for.
+data Labeled is Json { reference: json.RawJson? }
+
+fn reading_for(reference: Str, body: [u8]) -> Answer {
+  if json.decode<Labeled>(body).reference is some(label)
+      and label.text() != "null"
+      and not (json.try_decode<Text>(label.text()) is some(named) and named == reference) {
+    return :failed(:wrong_reference)
+  }
+
+  :measured(json.decode<Reading>(body))
+}
+
+expect answer_for("a", :truncated(500, :stalled)) is :failed(:bad_status(500))
+expect answer_for("a", :truncated(200, :stalled)) is :failed(:no_answer(_))
+expect answer_for("a", :lost(:no_response)) is :failed(:no_answer(_))

@@ -129,13 +129,14 @@ claim every failures: Int {
 }
 
 // Why a try failed.
-pub type Failure = bad_status(Int) | bad_reading | no_answer(cause: Text)
+pub type Failure = bad_status(Int) | bad_reading | wrong_reference | no_answer(cause: Text)
 
 // `before_try` and the rule `key_follows_tries` (src/row_rules.stet) go by the words "no answer".
 fn Failure.reason(self) -> Text {
   match self {
     :bad_status(status) => "the meter answered {status}"
     :bad_reading => "the meter's answer isn't a valid reading"
+    :wrong_reference => "the meter's answer isn't a valid reading: the reference differs"
     :no_answer(cause) => "no answer from the meter: {cause}"
   }
 }
