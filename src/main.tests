@@ -55,14 +55,25 @@ fn FakeMeter.answer(edit self, reference: Str, body: Str, status: Int = 200, del
 
 with Peers = FakeMeter {}
 
-fn with_server(meter_timeout: Duration = 1h, inserts: [Sql] = [], scene: fn()) {
+fn with_server(
+  meter_timeout: Duration = 1h,
+  more_settings: [Str] = [],
+  inserts: [Sql] = [],
+  scene: fn(),
+) {
   settings: [Str] = [
     "METER_URL={peer_address("meter")}",
     "METER_TOKEN=meter-token",
     "METER_TIMEOUT={meter_timeout.seconds()}s",
   ]
 
-  test_db.run(main, database.Migrations.steps, settings: settings, inserts: inserts, scene)
+  test_db.run(
+    main,
+    database.Migrations.steps,
+    settings: settings + more_settings,
+    inserts: inserts,
+    scene,
+  )
 }
 
 // The server starts on a database that has these rows, and has had this many migrations. The first
@@ -1753,6 +1764,67 @@ test "a preview needs no turn at the archive" {
     tighten()
     with_archive_locked(() => { expect preview_spec("-32", "0.5").int_at("requeued") == 3 })
   })
+}
+
+// Sends a change or a withdrawal, which locks the archive but can't end before `meanwhile` has.
+fn with_change_under_way(is_withdrawal: Bool, meanwhile: concurrent fn()) {
+  var connection = test_db.of_scene()
+  connection.idle_transaction_timeout = 1h
+  with db.Pool = db.new_pool(), Db = connection {
+    _ = tasks.all(
+      () => db.transaction_no_retry(tx => {
+        tx.execute("lock table ruling in share mode")
+        _ = tx.one<Int>("select 1")  // The lock is only sent with the next read.
+        wait(1s)
+        meanwhile()
+      }),
+      () => {
+        wait(500ms)
+        reply = if is_withdrawal { withdraw(2) } else { enter_spec("-24", "0.5") }
+        expect reply.status() == 201
+      },
+    )
+  }
+}
+
+// Spec 2 has requeued 20 programs. While `check` runs, a change or a withdrawal is under way, and
+// the imports wait for it, as does an answer from each of the meter's slots.
+fn with_busy_server(
+  slots: Int,
+  imports: Size,
+  is_withdrawal: Bool,
+  check: concurrent fn(TestClient),
+) {
+  with_server(more_settings: ["METER_SLOTS={slots}"], () => {
+    eve = add_account("eve", "engineer").with_timeout(2s)
+    names = List.filled_by(20, at => "p{at}")
+    for name in names { Peers.answer(name, reading("-22.6", "-3"), delay: 4s) }
+    _ = enter_spec("-23", name: "R 128")
+    add_and_tighten(names)
+    expect Peers.orders.size == min(slots, 20)
+    _ = tasks.all(
+      () => with_change_under_way(is_withdrawal, () => {
+        wait(3s)
+        check(eve)
+      }),
+      () => {
+        wait(1s)
+        statuses = tasks.map_index(imports, at => add_items([item("late{at}", "-23")]).status())
+        expect statuses.all(status => status == 201)
+      },
+    )
+  })
+}
+
+fn check_preview_of_tighter(client: TestClient) {
+  previewed = preview_spec("-23", "0.5", client: client)
+  expect previewed.end is :status(200)
+  expect fields_of(previewed, ["requeued", "new_measurements", "would_pass", "verdicts.pending"])
+    == "0 0 0 20"
+}
+
+test "nor does it wait behind the measurements and imports that are waiting for a change" {
+  with_busy_server(each(16, 4), 9, each(false, true), eve => check_preview_of_tighter(eve))
 }
 
 test "a preview that races a change sees the archive before it or after it" {
