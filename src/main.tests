@@ -1827,6 +1827,25 @@ test "nor does it wait behind the measurements and imports that are waiting for 
   with_busy_server(each(16, 4), 9, each(false, true), eve => check_preview_of_tighter(eve))
 }
 
+type Slots = Int where 1 <= it <= 24
+type Imports = Int where 0 <= it <= 40
+
+test "no request that only reads waits for a change, however much else is waiting" (
+  slots: Slots,
+  imports: Imports,
+  is_withdrawal: Bool,
+) {
+  set_time_limit(5m)
+  with_busy_server(slots, imports, is_withdrawal, eve => {
+    _ = tasks.map_index(6, _ => check_preview_of_tighter(eve))
+    for (method, route) in scenarios.served_routes() {
+      if method == "GET" {
+        expect eve.get(route.replace(":id", "2")).end is :status(200)
+      }
+    }
+  })
+}
+
 test "a preview that races a change sees the archive before it or after it" {
   with_server(() => {
     tighten()
