@@ -32,7 +32,7 @@
 - A search always shows the item's latest reading, so an old spec's verdict may come from an earlier one.
 - Any search that's sorted by `verdict` sorts a program that was cancelled after its first page as pending, and a result under a spec that was entered since then by the verdict that it first had.
 - `restores` is the id of the entry that was replaced, which may itself restore another. Withdrawing the entry withdraws all of those.
-- A preview doesn't wait for a change that's under way, and answers for the archive as it was before that.
+- A preview doesn't wait for a change or a withdrawal that's under way, however many measurements and writes do. It answers for the archive as it was before that.
 - A withdrawal doesn't break off a call to the meter. The call keeps its slot until it ends, and its program's next measurement waits for it.
 - A change that requeues an item that's already in the queue doesn't add a measurement, or reset its tries. One that requeues an item that was given up gives it six more, and it's pending again under every spec that had given it up.
 - Any failure counts toward the six, so an outage of the meter uses up tries, and an engineer retries them all afterwards. A try that this server's own crash cuts short doesn't count, and is made again within about five minutes.

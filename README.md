@@ -8,7 +8,7 @@ An HTTP service, on Postgres, that keeps the loudness readings of a broadcaster'
     export ADMIN_TOKEN=$(openssl rand -hex 16) METER_URL=http://127.0.0.1:9000 METER_TOKEN=secret
     kit/bin/with-database tmp/main &
 
-`with-database` starts a development database on the installed Postgres (14 or later). With `DATABASE_URL` set, run the program by itself. Several copies can share one database.
+`with-database` starts a development database on the installed Postgres (14 or later). With `DATABASE_URL` set, run the program by itself. Several copies can share one database. Each has up to 16 connections to it, or `SQL_POOL`, and a quarter as many again for previews.
 
 | Setting | |
 |-|-|

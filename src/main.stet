@@ -61,6 +61,12 @@ fn add_routes(edit router: http.Router<Text>, meter: Meter) {
   router.health("/healthz", () => true)
 }
 
+fn open_database() -> db.Database {
+  // A change of spec reads every item, so if it were serializable, any measurement that was saved
+  // meanwhile could restart it. It locks the archive instead (`changeover.lock_archive`).
+  db.open_from_settings(db.all_read_committed(), plain: db.plain_of<database.Migrations>)
+}
+
 // HOSTS lists the names that the server answers to, and DATABASE_URL names the database.
 fn main() {
   system.private_file_modes()  // so that this machine's other users can't read what it saves
@@ -77,21 +83,24 @@ fn main() {
   // Check the settings first, since a migration can't be undone.
   http_config.validate(host)
 
-  // A change of spec reads every item, so if it were serializable, any measurement that was saved
-  // meanwhile could restart it. It locks the archive instead (`changeover.lock_archive`).
-  var opened =
-    db.open_from_settings(db.all_read_committed(), plain: db.plain_of<database.Migrations>)
+  var opened = open_database()
   opened.migrate<database.Migrations>()
 
-  with Db = opened {
-    http.serve(
-      host,
-      port,
-      http_config,
-      request => access.sign_in(request, admin_token),
-      refusals.respond,
-      router => add_routes(edit router, the_meter),
-      order: parameters.RefuseUnknown {},
-    )
+  // Previews have a pool to themselves, since writes that wait for a change of spec can take all of
+  // the connections that a long read may use. The inner pool is for everything else.
+  with Db = open_database() {
+    with preview.Previews = preview.FromArchive {} {
+      with db.Pool = db.new_pool(), Db = opened {
+        http.serve(
+          host,
+          port,
+          http_config,
+          request => access.sign_in(request, admin_token),
+          refusals.respond,
+          router => add_routes(edit router, the_meter),
+          order: parameters.RefuseUnknown {},
+        )
+      }
+    }
   }
 }

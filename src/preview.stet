@@ -1,4 +1,5 @@
 // Engineers see what a spec would cost before they enter it.
+import error
 import json { Json }
 import sql { Row }
 import server/db
@@ -11,28 +12,50 @@ import ./recheck { Item, Spec }
 import ./specs { NewSpec }
 
 pub fn add_routes(edit router: http.Router<Text>) {
-  // This reads the whole archive, and may wait for a connection that a waiting write has.
+  // This reads the whole archive, and may wait for a connection that another preview has.
   options = http.Options { time_limit: changeover.time_limit, cpu: 60s, cancel_on_disconnect: true }
   router.with(options, group => group.write("POST /specs/preview", preview))
 }
 
-data Preview is Json {
+pub data Preview is Json {
   requeued: Int = 0,
   verdicts: Map<Text, Int>,
   new_measurements: Int = 0,
   would_pass: Int = 0,
 }
 
+fn preview(_: Engineer, new: NewSpec) -> Preview {
+  match Previews.of(new.limits) {
+    :ok(totals) => totals
+    :failed(e) => fail e
+    :timed_out | :canceled | :malformed => fail error.unavailable("the preview was cut short")
+  }
+}
+
+// This is a port so that main can give its provider other connections than the routes have.
+pub port Previews {
+  of(limits: Limits) within forever -> ok(Preview) | failed(error.Error)
+}
+
+pub data FromArchive {}
+
+pub FromArchive is Previews {
+  fn of(self, limits: Limits) -> Previews.of {
+    totals = add_up(limits) catch e { return :failed(e) }
+    :ok(totals)
+  }
+}
+
 data Stored is Row { item: Item, in_force: Limits }
 
-fn preview(_: Engineer, new: NewSpec) -> Preview {
+fn add_up(limits: Limits) -> Preview {
   // One statement sees the spec and the items at one moment, and needs no lock.
   archive: sql.Statement<Stored> = """
     select item.*, target, tolerance, peak_ceiling
     from {access.items()}, (select * from {access.specs()} order by id desc limit 1) in_force
     """
 
-  proposed = Spec { id: 0, limits: new.limits }  // No spec has this id.
+  proposed = Spec { id: 0, limits }  // No spec has this id.
   var totals = Preview { verdicts: specs.no_verdicts() }
   db.each_batch(archive, batch => {
     for stored in batch {
@@ -40,7 +63,7 @@ fn preview(_: Engineer, new: NewSpec) -> Preview {
       totals.verdicts.increment(carried.ruling.verdict.name)
       if carried.ruling.was_requeued { totals.requeued += 1 }
       if carried.needs_queuing { totals.new_measurements += 1 }
-      if new.limits.accepts(stored.item.reading) { totals.would_pass += 1 }
+      if limits.accepts(stored.item.reading) { totals.would_pass += 1 }
     }
   })
 
