@@ -1,7 +1,7 @@
 # Notes
 
 ## Open questions about the spec
-- **Should a new spec requeue a program that's written off?** It does, if its reading could change verdict, since rule 1 and SPEC.md make no exception. That ends the write-off and drops its reason, even if the spec is then withdrawn. So a lost recording gets six more tries, comes back to the report, and has to be written off again. The alternative is to except written-off programs from rule 1, and leave them given up under the new spec.
+None.
 
 ## Rules that must always hold
 1. When a spec is entered, an item is requeued exactly when its stored reading, widened by its uncertainty, reaches a point where the old and new verdicts differ. The peak is widened as well as the loudness, so a change of the ceiling alone can requeue it. A withdrawal requeues nothing.
@@ -37,6 +37,7 @@
 - A change that requeues an item that's already in the queue doesn't add a measurement, or reset its tries. One that requeues an item that was given up gives it six more, and it's pending again under every spec that had given it up.
 - Any failure counts toward the six, so an outage of the meter uses up tries, and an engineer retries them all afterwards. A try that this server's own crash cuts short doesn't count, and is made again within about five minutes.
 - A bad status is an answer even if its body breaks off, and so is a reply that's too large. A 2xx that breaks off is no answer, so it keeps its key.
+- A new spec requeues a written-off program like any other. That drops its reason, even if the spec is then withdrawn.
 - A write-off's reason is kept as it was sent, even if it's only spaces. A bad reason gets its 400 before an id gets its 404.
 - A route that takes no body gives its 400 for a body of any size, and for one that's only spaces.
 - A token is checked when a request arrives, so a write that's waiting for a change is saved even if its token is replaced meanwhile.

@@ -75,9 +75,11 @@ Each call has an `Idempotency-Key`, and the meter may repeat its answer to one t
 
 **Backups.** Use Postgres's own tools, and stop the server for a restore. It needs no other step: a key depends on its program's reference, so none is sent for two programs. But a restore forgets the tries since the backup, so a program may be sent one of its own earlier keys, and the meter may repeat that reading or failure.
 
-**Size.** With a million items on four cores, a change of spec took 28 to 35 seconds, of which the database's checks were about 7. After an outage that gave up 570,000 of them, a change that requeued those took 80 seconds, and a retry of them all up to 103. A preview took up to a second, and a withdrawal that cancelled 640,000 measurements took 37 to 48. A write-off took about 10 ms, and a page of either list up to 0.4 seconds. A search of the spec in force took up to about a second, and one of seven specs up to 5. If a report is sorted by a reading, `measured_on` or `verdict`, and a change of spec or a withdrawal comes between its pages, each later page takes about 2. During either, searches and previews go on, and other writes wait for up to 30 minutes, which is as long as a change may take. If it takes over five, a program whose answer was waiting to be saved may be asked for again.
+**Size.** With a million items on four cores, a change of spec took 28 to 35 seconds, of which the database's checks were about 7. After an outage that gave up 570,000 of them, a change that requeued those took 80 seconds, and a retry of them all up to 103. A preview took up to a second, even with 512 answers and 300 imports waiting for a change. A withdrawal that cancelled 640,000 measurements took 37 to 48. A write-off took about 10 ms, and a page of either list up to 0.4 seconds. A search of the spec in force took up to about a second, and one of seven specs up to 5. If a report is sorted by a reading, `measured_on` or `verdict`, and a change of spec or a withdrawal comes between its pages, each later page takes about 2. During either, searches and previews go on, and other writes wait for up to 30 minutes, which is as long as a change may take. If it takes over five, a program whose answer was waiting to be saved may be asked for again.
 
-**Upgrading.** Stop the old build first. The migrations check every stored verdict, and give a new key to each item whose last try got a bad answer, which took 19 seconds for 600,000. They also mark each queued item that had been given up, so that no withdrawal cancels it. A try that an older build left unanswered keeps its key. Such a key didn't depend on the reference, so if that build ran on a restored database, it may already have sent it for two programs. The upgrade doesn't mend that, or a reading that came of it. An older build then won't start, and a search that it began may have to be begun again. If `POST /accounts/1/token` was ever used, the upgrade ends that token.
+**Upgrading.** Stop the old build first. The migrations check every stored verdict, and give a new key to each item whose last try got a bad answer, which took 19 seconds for 600,000. They also mark each queued item that had been given up, so that no withdrawal cancels it. An older build then won't start, and a search that it began may have to be begun again. If `POST /accounts/1/token` was ever used, the upgrade ends that token.
+
+A try that an older build left unanswered keeps its key, and noting the keys took 21 seconds for a queue of 550,000. Those builds' keys didn't depend on the reference, so one that ran on a restored database may already have sent a key for two programs. The upgrade can't tell, so it doesn't end such a key while it's unanswered, or mend a reading that came of it.
 
 ## What's proved
 These hold of the functions that decide, in src/loudness.stet and src/recheck.stet, for every reading and every pair of specs:
