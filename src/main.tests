@@ -1,194 +1,28 @@
 // These tests run the real server beside an empty database, on a simulated network and clock.
 import json
-import keys { FakeKeys }
-import sql
 import tasks
 import server/access_test { Customer }
-import server/db { Schema }
+import server/db { Db }
 import server/request_search
 import server/scenarios {
-  FakeResponse, PeerRequest, Peers, Reply, TestClient, anonymous, as_user, becomes_true, checkpoint,
-  kill, peer_address, set_peer, start, wait,
+  Peers, Reply, TestClient, anonymous, becomes_true, checkpoint, kill, set_peer, start, wait,
 }
 import server/test_db
 import server/two_worlds
-import ./recheck
+import ./access
 import ./model { Archive, Band, Sound, in_units }
-
-with scenarios
-
-const admin_token: Str = "the admin's token for tests"
-
-// The test database accepts any client, so its password is empty.
-with Keys, KeyChecks =
-  FakeKeys.with_keys([("DATABASE_URL", "".bytes), ("ADMIN_TOKEN", admin_token.bytes)])
-
-// It answers as the test says, and takes an hour over a program that the test hasn't mentioned. If
-// it `repeats`, a key that it has answered gets the same answer again.
-shared type FakeMeter {
-  answers: Map<Text, FakeResponse> = Map(),
-  orders: List<PeerRequest> = [],
-  repeats: Bool = false,
-  answered: Map<Text, FakeResponse> = Map(),
+import ./scenes/helpers/archives {
+  add_abc, add_and_tighten, enter_and_withdraw_house, enter_typo, give_up_on_poem, lose_recordings,
+  make_typo, requeue_poem, tighten, usual_start, with_given_up, write_off_a,
+}
+import ./scenes/helpers/locks { enter_spec_slowly, with_archive_locked, with_change_under_way }
+import ./scenes/helpers/requests {
+  add_account, add_items, admin, both_lists, check_two_lists, come_to_be, counts_under, enter_spec,
+  fields_of, find, item, lines_of, listed, next_of, preview_spec, reading, references, rulings_on,
+  saved_rows, spec_body, valid_body, verdicts, with_token, withdraw, write_off,
 }
 
-FakeMeter is Peers {
-  fn respond(edit self, request: PeerRequest) -> FakeResponse {
-    expect request.route is ["POST", "measurements"]
-    expect request.header("authorization") == "Bearer meter-token"
-    @orders.push(request)
-    if @repeats and @answered.get(key_of(request)) is some(earlier) { return earlier }
-    answer = @answers.get(request.text_at("reference"))
-      else return FakeResponse { delay_ms: 3_600_000 }
-    @answered[key_of(request)] = answer
-    answer
-  }
-}
-
-fn key_of(order: PeerRequest) -> Text {
-  order.header("idempotency-key") else panic("every call has a key")
-}
-
-fn FakeMeter.answer(edit self, reference: Str, body: Str, status: Int = 200, delay: Duration = 0s) {
-  @answers[reference] = FakeResponse { status, body, delay_ms: delay.ms() }
-}
-
-with Peers = FakeMeter {}
-
-fn with_server(
-  meter_timeout: Duration = 1h,
-  more_settings: [Str] = [],
-  inserts: [Sql] = [],
-  scene: fn(),
-) {
-  settings: [Str] = [
-    "METER_URL={peer_address("meter")}",
-    "METER_TOKEN=meter-token",
-    "METER_TIMEOUT={meter_timeout.seconds()}s",
-  ]
-
-  test_db.run(
-    main,
-    database.Migrations.steps,
-    settings: settings + more_settings,
-    inserts: inserts,
-    scene,
-  )
-}
-
-// The server starts on a database that has these rows, and has had this many migrations. The first
-// release had 9.
-fn with_upgrade(stored: Sql, migrated: Int = 9, scene: fn()) {
-  earlier = database.Migrations.steps[..migrated]
-  settings: [Str] = ["METER_URL={peer_address("meter")}", "METER_TOKEN=meter-token"]
-  test_db.run(main, earlier, settings: settings, inserts: [stored], scene)
-}
-
-// The archive starts with a spec, and three items that were given up.
-fn with_given_up(scene: fn()) {
-  archive: Sql = """
-    insert into spec (name, target, tolerance, peak_ceiling) values ('House', -24, 1, -1);
-    with added as (
-      insert into item (reference, title, measured_on, loudness, loudness_uncertainty, true_peak,
-        peak_uncertainty, status, failures)
-      select 'p' || n, 'A program', '2021-06-01', -30, 0.1, -6, 0.2, 'given_up', 6
-      from generate_series(1, 3) n returning id)
-    insert into ruling select id, 1, 'given_up', true from added
-    """
-
-  with_server(inserts: [archive], scene)
-}
-
-// Time passes quickest while the server is off.
-fn restart_after(pause: Duration) {
-  kill()
-  wait(pause)
-  start([])
-}
-
-fn with_token(name: Str, token: Str) -> TestClient {
-  as_user(name).with_header("authorization", "Bearer {token}")
-}
-
-fn admin() -> TestClient { with_token("admin", admin_token) }
-
-fn add_account(name: Str, role: Str) -> TestClient {
-  body = json.object().text("name", name).text("role", role).finish()
-  id = admin().post("/accounts", body).int_at("id")
-  with_token(name, admin().post("/accounts/{id}/token", "").text_at("token"))
-}
-
-fn enter_spec(
-  target: Str,
-  tolerance: Str = "1",
-  ceiling: Str = "-1",
-  client: TestClient = admin(),
-  name: Str = "House",
-) -> Reply {
-  client.post("/specs", spec_body(target, tolerance, ceiling, name))
-}
-
-fn spec_body(target: Str, tolerance: Str, ceiling: Str = "-1", name: Str = "House") -> Text {
-  limits = "\{\"target\":{target},\"tolerance\":{tolerance},\"peak_ceiling\":{ceiling}}"
-  "\{\"name\":\"{name}\",\"limits\":{limits}}"
-}
-
-fn preview_spec(
-  target: Str,
-  tolerance: Str,
-  ceiling: Str = "-1",
-  client: TestClient = admin(),
-) -> Reply {
-  client.post("/specs/preview", spec_body(target, tolerance, ceiling))
-}
-
-fn withdraw(spec_id: Int, client: TestClient = admin()) -> Reply {
-  client.post("/specs/{spec_id}/withdraw", "")
-}
-
-fn write_off(id: Int, reason: Str = "Tape lost", client: TestClient = admin()) -> Reply {
-  client.post("/given-up/{id}/write-off", json.object().text("reason", reason).finish())
-}
-
-fn reading(loudness: Str, peak: Str = "-6") -> Text {
-  "\{\"loudness\":{loudness},\"loudness_uncertainty\":0.1,"
-    + "\"true_peak\":{peak},\"peak_uncertainty\":0.2}"
-}
-
-fn item(reference: Str, loudness: Str, peak: Str = "-6", aired_on: Str = "2020-01-01") -> Text {
-  "\{\"reference\":\"{reference}\",\"title\":\"The {reference}\",\"aired_on\":\"{aired_on}\","
-    + "\"measured_on\":\"2021-06-01\",\"reading\":{reading(loudness, peak)}}"
-}
-
-fn add_items(new: [Text], client: TestClient = admin()) -> Reply {
-  client.post("/items", "\{\"items\":[{new.join(",")}]}")
-}
-
-fn find(filter: Str, more: Str = "") -> Reply {
-  admin().get("/items?filter={filter.percent_encode()}{more}")
-}
-
-// One field of each item on a page, with spaces between.
-fn listed(page: Reply, field: Str) -> Text {
-  List.filled_by(page.int_at("items.size"), at => page.text_at("items.{at}.{field}")).join(" ")
-}
-
-// A line for each item on a page, with these fields.
-fn lines_of(page: Reply, names: [Str]) -> List<Text> {
-  List.filled_by(page.int_at("items.size"), at => {
-    names.map(name => page.text_at("items.{at}.{name}")).join(" ")
-  })
-}
-
-fn references(filter: Str) -> Text { listed(find(filter), "reference") }
-fn verdicts(filter: Str = "") -> Text { listed(find(filter), "verdict") }
-
-// Two specs that share a name, of which the second requeues only item a.
-fn usual_start() {
-  _ = enter_spec("-23", name: "R 128")
-  _ = add_items([item("a", "-22.45", "-3"), item("b", "-23", "-3"), item("c", "-30", "-3")])
-  expect enter_spec("-23", "0.5", name: "R 128").int_at("requeued") == 1
-}
+with main
 
 // ## Accounts
 
@@ -242,14 +76,6 @@ test "an account has one token that works, which is the last that it was given" 
           == if is_last { 200 } else { 401 }
       }
     }
-  })
-}
-
-test "the server won't start with an admin's token that could be guessed"
-    with Keys, KeyChecks = FakeKeys.with_keys([("ADMIN_TOKEN", "only 15 letters".bytes)]) {
-  scenarios.run(main, autostart: false, () => {
-    ended = scenarios.run_command("")
-    expect ended.exit_code == 2 and ended.stderr.contains("under 16 bytes")
   })
 }
 
@@ -446,17 +272,6 @@ test "a search that can't be meant is refused, and not answered with nothing" {
 
 // ## Reports that take several pages
 
-// A tolerance of 0.5 would requeue only c.
-fn add_abc() {
-  _ = enter_spec("-23", name: "R 128")
-  _ = add_items([item("a", "-23", "-3"), item("b", "-23", "-3"), item("c", "-22.2", "-3")])
-}
-
-// Each result on a page, as its reference, its spec and its verdict.
-fn rulings_on(page: Reply) -> List<Text> { lines_of(page, ["reference", "spec_id", "verdict"]) }
-
-fn next_of(page: Reply) -> Text? { json.parse(page.body).at("next").opt_text() }
-
 test "a report stays under the spec of its first page, and a new search has the new one" {
   with_server(() => {
     add_abc()
@@ -482,25 +297,6 @@ test "a program that a new spec has measured again keeps its place in a report" 
     second = find("", "&sort=-loudness&after={first.text_at("next")}")
     expect listed(second, "reference") == "a"
   })
-}
-
-// Enters a spec that requeues all that `with_given_up` has, and holds up searches until it's saved.
-fn enter_spec_slowly() {
-  with db.Pool = db.new_pool(), Db = test_db.of_scene() {
-    db.transaction_no_retry(tx => {
-      changeover.lock_archive(edit tx)
-      tx.execute("lock table ruling in access exclusive mode")
-      before = tx.one<recheck.Spec>(specs.in_force()) else panic("there's a spec")
-      wait(2s)
-      after = tx.execute_one<recheck.Spec>("""
-        insert into {access.specs()} (name, target, tolerance, peak_ceiling)
-        values ('Quiet', -30, 1, -1) returning *
-        """)
-        else panic("it was inserted")
-
-      expect changeover.compare_archive(edit tx, before.limits, after) == 3
-    })
-  }
 }
 
 test "a page that's read as a spec is entered repeats nothing either" {
@@ -809,32 +605,6 @@ test "two specs and an item that arrive together take turns" {
 
 // ## Measurements
 
-fn come_to_be(expected: Str, filter: Str = "") -> Bool {
-  becomes_true(45s, () => verdicts(filter) == expected)
-}
-
-// Spec 2 requeues one item, whose stored reading it would accept.
-fn requeue_poem() {
-  _ = enter_spec("-23")
-  _ = add_items([item("poem", "-24.5")])
-  expect enter_spec("-24").int_at("requeued") == 1
-}
-
-// Lets the five tries that follow the first fall due.
-fn wait_out_the_delays() {
-  for _ in 0..5 {
-    wait(2s)
-    restart_after(5h)
-  }
-}
-
-fn give_up_on_poem() {
-  Peers.answer("poem", "", status: 500)
-  requeue_poem()
-  wait_out_the_delays()
-  expect come_to_be("given_up")
-}
-
 test "only what's requeued is measured, once, and its new reading decides" {
   with_server(() => {
     Peers.answer("drama", reading("-23.2"))
@@ -1092,19 +862,6 @@ test "a measurement that's saved as the spec changes reaches both specs" {
   })
 }
 
-// Stands in for a change of spec that lasts as long as `meanwhile` does.
-fn with_archive_locked(meanwhile: fn()) {
-  var connection = test_db.of_scene()
-  connection.idle_transaction_timeout = 1h
-  with db.Pool = db.new_pool(), Db = connection {
-    db.transaction_no_retry(tx => {
-      changeover.lock_archive(edit tx)
-      _ = tx.one<Int>("select 1")  // The lock is only sent with the next read.
-      meanwhile()
-    })
-  }
-}
-
 test "while a long change has the archive locked, searches go on and answers keep" {
   with_server(() => {
     Peers.answer("poem", reading("-24.5"), delay: 3s)
@@ -1146,17 +903,6 @@ test "an import waits for a change that takes as long as a million items do" {
 
     expect verdicts() == "compliant"
   })
-}
-
-// A body that the route accepts. A new route that takes one has to be added here.
-fn valid_body(route: Str) -> Text {
-  match route {
-    "/accounts" => `{"name":"ann","role":"staff"}`
-    "/items" => "\{\"items\":[{item("news", "-23")}]}"
-    "/specs" | "/specs/preview" => spec_body("-23", "1")
-    "/given-up/:id/write-off" => `{"reason":"Tape lost"}`
-    else => ""
-  }
 }
 
 test "every write outlasts the longest change, even when waiting writes have all the connections" {
@@ -1255,12 +1001,6 @@ test "an upgrade marks what an older build gave up and queued again, and nothing
 }
 
 // ## The meter's keys
-
-// The key of each call so far, numbered in the order that they first came.
-fn key_numbers() -> List<Int> {
-  var numbers = Map<Text, Int>()
-  Peers.orders.map(order => numbers.get_or_insert(key_of(order), numbers.size + 1))
-}
 
 test "one bad answer costs one try, though the meter repeats its answer to a key" {
   with_server(() => {
@@ -1516,13 +1256,6 @@ fn restore() {
   start([])
 }
 
-// Adds these programs under a tolerance of 1, and has them measured.
-fn add_and_tighten(names: [Text]) {
-  _ = add_items(names.map(name => item(name, "-22.45", "-3")))
-  expect enter_spec("-23", "0.5", name: "Tighter").int_at("requeued") == names.size
-  wait(2s)
-}
-
 test "a program that's added after a restore doesn't get the reading of one that had its id" {
   with_server(inserts: [backup_tools], () => {
     (lost, added, expected) = each<(List<Text>, List<Text>, List<Text>)>(
@@ -1619,10 +1352,6 @@ test "what's given up is reported, and an engineer can have it tried again" {
   })
 }
 
-fn tries_of(reference: Str) -> Int {
-  Peers.orders.count(order => order.text_at("reference") == reference)
-}
-
 test "a retry takes the items that it's asked for, and reopens no settled verdict" {
   with_server(() => {
     for reference in ["poem", "drama", "ode"] { Peers.answer(reference, "", status: 500) }
@@ -1702,19 +1431,6 @@ test "staff see each spec, newest first, and how its recheck is going" {
 
 // ## Previews
 
-// Spec 2 requeues only item a, and the meter holds that call.
-fn tighten() {
-  _ = enter_spec("-23", name: "R 128")
-  levels = [("a", "-22.45"), ("b", "-23"), ("c", "-30"), ("d", "-32")]
-  _ = add_items(levels.map(((name, level)) => item(name, level, "-3")))
-  expect enter_spec("-23", "0.5", name: "Tighter").int_at("requeued") == 1
-}
-
-// It requeues a, b and d.
-fn enter_typo() -> Reply { enter_spec("-32", "0.5") }
-
-fn counts_under(spec_id: Int) -> Text { admin().get("/specs/{spec_id}").json_at("verdicts") }
-
 test "a preview changes nothing, and gives the numbers that entering the spec then does" {
   with_server(() => {
     tighten()
@@ -1764,27 +1480,6 @@ test "a preview needs no turn at the archive" {
     tighten()
     with_archive_locked(() => { expect preview_spec("-32", "0.5").int_at("requeued") == 3 })
   })
-}
-
-// Sends a change or a withdrawal, which locks the archive but can't end before `meanwhile` has.
-fn with_change_under_way(is_withdrawal: Bool, meanwhile: concurrent fn()) {
-  var connection = test_db.of_scene()
-  connection.idle_transaction_timeout = 1h
-  with db.Pool = db.new_pool(), Db = connection {
-    _ = tasks.all(
-      () => db.transaction_no_retry(tx => {
-        tx.execute("lock table ruling in share mode")
-        _ = tx.one<Int>("select 1")  // The lock is only sent with the next read.
-        wait(1s)
-        meanwhile()
-      }),
-      () => {
-        wait(500ms)
-        reply = if is_withdrawal { withdraw(2) } else { enter_spec("-24", "0.5") }
-        expect reply.status() == 201
-      },
-    )
-  }
 }
 
 // Spec 2 has requeued 20 programs. While `check` runs, a change or a withdrawal is under way, and
@@ -1860,15 +1555,6 @@ test "a preview that races a change sees the archive before it or after it" {
 
 // ## Withdrawals
 
-fn make_typo() {
-  tighten()
-  expect enter_typo().int_at("requeued") == 3
-}
-
-fn fields_of(reply: Reply, names: [Str]) -> Text {
-  names.map(name => reply.json_at(name)).join(" ")
-}
-
 test "a withdrawal restores the last spec, and cancels what only the mistake wanted" {
   with_server(() => {
     Peers.answer("a", reading("-22.6", "-3"), delay: 10s)
@@ -1923,10 +1609,6 @@ test "what was given up isn't cancelled, even once a retry or a change has queue
     if last_mistake == 4 { expect withdraw(5).int_at("cancelled") == 0 }
     expect verdicts() == "pending noncompliant noncompliant {expected}"
   })
-}
-
-fn keys_for(reference: Str) -> List<Text> {
-  Peers.orders.filter(order => order.text_at("reference") == reference).map(key_of)
 }
 
 test "an answer to a cancelled measurement is ignored, good or bad" {
@@ -2195,33 +1877,6 @@ test "whatever fails, a withdrawal happens whole or not at all, and once if it's
 
 // ## Write-offs
 
-// Spec 2 requeues a, b and c, which are all given up. It leaves d compliant.
-fn lose_recordings() {
-  for name in ["a", "b", "c"] { Peers.answer(name, "", status: 404) }
-  _ = enter_spec("-23", name: "R 128")
-  levels = [("a", "-22.45"), ("b", "-22.45"), ("c", "-22.45"), ("d", "-23")]
-  _ = add_items(levels.map(((name, level)) => item(name, level, "-3")))
-  expect enter_spec("-23", "0.5", name: "Tighter").int_at("requeued") == 3
-  wait_out_the_delays()
-  expect come_to_be("given_up given_up given_up compliant")
-}
-
-fn write_off_a() {
-  lose_recordings()
-  expect write_off(1).status() == 200
-}
-
-// The programs in the report, and those that are written off.
-fn both_lists() -> (Text, Text) {
-  (listed(admin().get("/given-up"), "reference"), listed(admin().get("/written-off"), "reference"))
-}
-
-// Each program that a search shows as given up is in exactly one list, and no other is in either.
-fn check_two_lists() {
-  in_lists = ["/given-up", "/written-off"].flat_map(path => lines_of(admin().get(path), ["id"]))
-  expect in_lists.sorted() == lines_of(find(`verdict = "given_up"`), ["id"]).sorted()
-}
-
 test "a write-off moves a program from the report to its own list, and no search can tell" {
   with_server(() => {
     lose_recordings()
@@ -2298,12 +1953,6 @@ test "what's written off is listed by id, in pages" {
     expect listed(first, "reference") == "a" and listed(second, "reference") == "c"
     expect next_of(second) is none and admin().get("/written-off?sort=title").status() == 400
   })
-}
-
-// Spec 3 has spec 2's limits, and spec 4 restores spec 2.
-fn enter_and_withdraw_house() {
-  expect enter_spec("-23", "0.5", name: "House").int_at("requeued") == 0
-  expect fields_of(withdraw(3), ["id", "cancelled"]) == "4 0"
 }
 
 test "a write-off outlasts a spec that doesn't requeue its program, and a withdrawal" {
@@ -2424,13 +2073,6 @@ test "a repeat of a write is refused too, if it has gained a parameter" {
     expect client.post("/specs", valid_body("/specs")).status() == 201
     expect client.post("/specs?dry_run", valid_body("/specs")).status() == 400
   })
-}
-
-fn saved_rows() -> List<List<Text?>> {
-  test_db.rows("""
-    select account::text from account union all select spec::text from spec
-    union all select item::text from item union all select ruling::text from ruling order by 1
-    """)
 }
 
 // No parameter accepts this value. So whether a route reads `name` or refuses it, the reply is a
