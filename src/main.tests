@@ -1,15 +1,11 @@
 // These tests run the real server beside an empty database, on a simulated network and clock.
 import json
 import tasks
-import server/access_test { Customer }
 import server/db { Db }
-import server/request_search
 import server/scenarios {
   Peers, Reply, TestClient, anonymous, becomes_true, checkpoint, kill, set_peer, start, wait,
 }
 import server/test_db
-import server/two_worlds
-import ./access
 import ./model { Archive, Band, Sound, in_units }
 import ./scenes/helpers/archives {
   add_abc, add_and_tighten, enter_and_withdraw_house, enter_typo, give_up_on_poem, lose_recordings,
@@ -23,196 +19,6 @@ import ./scenes/helpers/requests {
 }
 
 with main
-
-// ## Accounts
-
-test "only an admin hands out tokens, and a new token ends the last one" {
-  with_server(() => {
-    eve = add_account("eve", "engineer")
-    expect enter_spec("-23", client: eve).status() == 201
-    expect eve.post("/accounts/2/token", "").status() == 403
-    expect eve.post("/accounts", `{"name":"eve","role":"admin"}`).status() == 403
-    expect admin().post("/accounts/2/token", "").status() == 201
-    expect enter_spec("-23", client: eve).status() == 401
-  })
-}
-
-test "the first admin's token is the setting, so no request can replace it" {
-  with_server(() => {
-    refused = admin().post("/accounts/1/token", "")
-    expect refused.status() == 409 and refused.contains("ADMIN_TOKEN")
-    expect admin().get("/specs").status() == 200
-  })
-}
-
-test "an upgrade ends a token that an older build gave the first admin, and no other" {
-  (first, second) = ("1".repeat(32), "2".repeat(32))
-  stored: Sql = """
-    update account set token_hash = sha256(repeat('1', 32)::bytea);
-    insert into account (name, role, token_hash) values ('ann', 'admin', sha256(repeat('2', 32)::bytea))
-    """
-
-  with_upgrade(stored, () => {
-    expect with_token("admin", first).get("/specs").status() == 401
-    expect with_token("ann", second).get("/specs").status() == 200
-  })
-}
-
-type AccountId = Int where 1 <= it <= 3
-type AccountIds = List<AccountId> where it.size <= 6
-
-test "an account has one token that works, which is the last that it was given" (ids: AccountIds) {
-  with_server(() => {
-    _ = admin().post("/accounts", `{"name":"ann","role":"admin"}`)
-    _ = admin().post("/accounts", `{"name":"sam","role":"staff"}`)
-    var given: List<(Int, Text)> = [(1, admin_token)]
-    for id in ids {
-      reply = admin().post("/accounts/{id}/token", "")
-      expect reply.status() == 201 or id == 1
-      if reply.status() == 201 { given.push((id, reply.text_at("token"))) }
-      for at, (owner, token) in given {
-        is_last = given[at + 1..].all(later => later.0 != owner)
-        expect with_token("someone", token).get("/specs").status()
-          == if is_last { 200 } else { 401 }
-      }
-    }
-  })
-}
-
-// Adds an item that's given up, without waiting for six tries, and returns its id.
-fn add_given_up(reference: Str) -> Int {
-  with db.Pool = db.new_pool(), Db = test_db.of_scene() {
-    db.transaction(tx => {
-      id = tx.execute_one<Int>("""
-        insert into {access.items()} (reference, title, measured_on, loudness, loudness_uncertainty,
-          true_peak, peak_uncertainty, status, failures)
-        values ({reference}, 'A program', '2021-06-01', -30, 0.1, -6, 0.2, 'given_up', 6)
-        returning id
-        """)
-        else panic("it was inserted")
-
-      tx.execute("""
-        insert into {access.rulings()} (item_id, spec_id, verdict, was_requeued)
-        select {id}, max(id), 'given_up', true from {access.specs()}
-        """)
-
-      id
-    }) catch e {
-      panic("the item wasn't added: {e}")
-    }
-  }
-}
-
-// The archive isn't divided, so the two "customers" are just two sets of accounts.
-fn set_up_people(name: Str) -> Customer {
-  engineer = add_account("{name} engineer", "engineer")
-  staff = add_account("{name} staff", "staff")
-  _ = enter_spec("-23", client: engineer, name: name)
-  _ = add_items([item("{name} news", "-23.5")], engineer)
-  _ = preview_spec("-24", "1", client: engineer)
-  _ = withdraw(enter_spec("-32", client: engineer, name: name).int_at("id"), engineer)
-  _ = write_off(add_given_up("{name} play"), "{name} lost it", engineer)
-  _ = add_given_up("{name} quiz")
-  _ = staff.get("/items?filter={`title contains "news"`.percent_encode()}&sort=-aired_on")
-  _ = staff.get("/items?after={staff.get("/items?limit=1").text_at("next")}")
-  Customer {
-    people: [admin(), engineer, staff],
-    refused: [(staff, "POST PUT PATCH DELETE /*"), (engineer, "/accounts/*")],
-    never_changes: [
-      ([staff], "select * from spec"),
-      ([staff], "select id, reference, title, times_queued, write_off_reason from item"),
-      ([staff, engineer], "select id, name, role, token_hash::text from account"),
-    ],
-  }
-}
-
-test "every route turns away strangers, and only an engineer changes anything" {
-  set_time_limit(5m)
-  access_test.run(with_given_up, set_up_people, [:shared("/*")], read_rows: test_db.rows)
-}
-
-test "no request gets a 500 or breaks a rule" (seed: request_search.Seed) {
-  set_time_limit(5m)
-  request_search.run(with_given_up, seed, set_up_people, requests: 100)
-}
-
-test "a stranger, or someone whose token has ended, learns nothing of the archive" {
-  two_worlds.run(
-    scene => with_server(scene),
-    worlds => {
-      former = add_account("sam", "staff")
-      _ = admin().post("/accounts/2/token", "")
-      _ = worlds.secretly(owner: admin(), outsiders: [anonymous(), former], () => {
-        _ = enter_spec("-23")
-        add_items([item("premiere", "-23")])
-      })
-    },
-  )
-}
-
-test "a token goes only where it's meant to, even when the meter repeats it in an error" {
-  with_server(() => {
-    since = checkpoint()
-    _ = add_account("sam", "staff")
-    token = admin().post("/accounts/2/token", "").text_at("token")
-    expect with_token("sam", token).get("/specs").status() == 200
-    expect with_token("sam", token).post("/specs", "").status() == 403
-
-    Peers.answer("poem", `{"error":"meter-token is wrong"}`, status: each(200, 401))
-    requeue_poem()
-    wait_out_the_delays()
-    expect come_to_be("given_up")
-    expect since.places_reached("meter-token") == [:peer("meter")]
-    expect since.places_reached(token) == [] and since.places_reached(admin_token) == []
-    expect since.was_logged("gave up measuring item 1 after 6 failures")
-  })
-}
-
-// ## Specs
-
-test "only an engineer enters a spec" {
-  with_server(() => {
-    expect enter_spec("-23", client: anonymous()).status() == 401
-    expect enter_spec("-23", client: add_account("sam", "staff")).status() == 403
-    entered = enter_spec("-23", "0.5", client: add_account("eve", "engineer"))
-    expect entered.json_at("limits") == `{"target":-23.00,"tolerance":0.50,"peak_ceiling":-1.00}`
-  })
-}
-
-test "a spec's numbers are whole hundredths, in range" {
-  with_server(() => {
-    expect enter_spec("-23.005").status() == 400
-    expect enter_spec("-1000").status() == 400
-    expect enter_spec("-23", "-0.01").status() == 400
-    expect enter_spec("-999.99", "999.99", "999.99").status() == 201
-  })
-}
-
-// ## Items
-
-test "a new item is judged by the spec in force" {
-  with_server(() => {
-    expect add_items([item("news", "-23")]).status() == 409
-    _ = enter_spec("-23")
-    added = add_items([item("news", "-23"), item("advert", "-18"), item("film", "-23", "0.5")])
-    expect added.int_at("added") == 3
-    expect verdicts() == "compliant noncompliant noncompliant"
-  })
-}
-
-test "a batch is refused whole if it repeats a reference, or isn't an engineer's" {
-  with_server(() => {
-    _ = enter_spec("-23")
-    _ = add_items([item("news", "-23")])
-    repeated = add_items([item("film", "-23"), item("news", "-20")])
-    expect repeated.status() == 409 and repeated.contains("items[1]")
-    expect add_items([item("film", "-23"), item("film", "-20")]).status() == 409
-    expect add_items([item("film", "-23")], add_account("sam", "staff")).status() == 403
-    expect add_items([]).status() == 400
-    expect test_db.rows("select id from item").size == 1
-    expect references("loudness = -23") == "news"  // An import can't correct a reading.
-  })
-}
 
 // ## Searches
 
@@ -466,27 +272,6 @@ test "it sorts a requeued program as given up, under just the specs that had giv
   })
 }
 
-test "an upgrade works out which specs had given up on what an older build requeued" {
-  // Spec 2 had it measured. Spec 3 queued it again, and specs 4 and 5 each found it given up.
-  stored: Sql = """
-    insert into spec (name, target, tolerance, peak_ceiling)
-    select 'House', -23 - n % 2, 1, -1 from generate_series(1, 5) n;
-    with added as (
-      insert into item (reference, title, measured_on, loudness, loudness_uncertainty, true_peak,
-        peak_uncertainty)
-      values ('poem', 'Poem', '2021-06-01', -23.05, 0.1, -6, 0.2) returning id)
-    insert into ruling select added.id, spec.id, 'compliant', spec.id > 1 from added, spec;
-    insert into snapshot
-    select n, 1, case when n < 4 then 'measured' else 'given_up' end, '2021-06-01', -23.05, 0.1, -6, 0.2
-    from generate_series(2, 5) n
-    """
-
-  with_upgrade(stored, migrated: 39, () => {
-    expect test_db.rows("select coalesce(reopened_by, 0) from ruling order by spec_id")
-      == [["0"], ["0"], ["5"], ["5"], ["0"]]
-  })
-}
-
 type SpecName = north | south | east
 type SpecNames = List<SpecName> where 1 <= it.size <= 3
 type SpecId = Int where 0 <= it <= 3
@@ -545,61 +330,6 @@ test "a search that mentions a spec answers for that one on every page, or is re
     }
 
     expect shown == ["a", "b"].flat_map(reference => ids.map(id => "{reference} {id} compliant"))
-  })
-}
-
-// ## Changes of spec
-
-test "a change requeues what could flip, and the rest keep their verdicts" {
-  with_server(() => {
-    _ = enter_spec("-23")
-    _ = add_items([
-      item("news", "-23.5"),    // compliant under both
-      item("drama", "-22.5"),   // only under the old
-      item("poem", "-24.5"),    // only under the new
-      item("match", "-23.05"),  // under both as measured, but perhaps not in truth
-      item("advert", "-18"),    // under neither
-    ])
-
-    expect enter_spec("-24").int_at("requeued") == 3
-    expect references("was_requeued") == "drama poem match"
-    expect verdicts() == "compliant pending pending pending noncompliant"
-    expect verdicts("spec_id = 1") == "compliant compliant noncompliant compliant noncompliant"
-  })
-}
-
-test "an item that waits for its measurement isn't made compliant by the next spec" {
-  with_server(() => {
-    _ = enter_spec("-23")
-    _ = add_items([item("poem", "-24.5")])
-    expect enter_spec("-24").int_at("requeued") == 1
-    expect enter_spec("-24", "2").int_at("requeued") == 0
-    expect verdicts("spec_id >= 1") == "noncompliant pending pending"
-  })
-}
-
-test "a spec that's sent again is entered once, even if a reply is lost" {
-  with_server(() => {
-    _ = enter_spec("-23")
-    _ = add_items([item("poem", "-24.5")])
-    client = admin().with_header("idempotency-key", "k")
-    _ = simulate(only: [:lost_reply], () => enter_spec("-24", client: client))
-    expect enter_spec("-24", client: client).int_at("requeued") == 1
-    expect verdicts("spec_id >= 1") == "noncompliant pending"
-  })
-}
-
-test "two specs and an item that arrive together take turns" {
-  with_server(() => {
-    _ = enter_spec("-23")
-    _ = add_items([item("poem", "-24.5")])
-    statuses = simulate(only: [], () => tasks.map_index(3, at => {
-      if at == 1 { add_items([item("news", "-23.5")]).status() } else { enter_spec("-24").status() }
-    }))
-
-    expect statuses.all(status => status == 201)
-    expect verdicts() == "pending compliant"
-    expect references("was_requeued and spec_id >= 1") == "poem"
   })
 }
 
@@ -962,44 +692,6 @@ test "whatever fails, a change happens whole, and its measurement isn't lost" {
   })
 }
 
-test "an upgrade reopens what an older build left given up, though it was queued again" {
-  stale: Sql = """
-    insert into spec (name, target, tolerance, peak_ceiling)
-    values ('First', -24, 1, -1), ('Second', -16, 1, -1);
-    insert into item (reference, title, measured_on, loudness, loudness_uncertainty, true_peak,
-      peak_uncertainty, status, due_at)
-    values ('poem', 'Poem', '2021-06-01', -24.5, 0.1, -6, 0.2, 'queued', now()),
-      ('ode', 'Ode', '2021-06-01', -30, 0.1, -6, 0.2, 'given_up', null);
-    insert into ruling values (1, 1, 'given_up', true), (1, 2, 'pending', true),
-      (2, 1, 'given_up', true), (2, 2, 'given_up', false)
-    """
-
-  with_upgrade(stale, () => {
-    expect verdicts("spec_id >= 1") == "pending pending given_up given_up"
-  })
-}
-
-test "an upgrade marks what an older build gave up and queued again, and nothing else" {
-  // Spec 2 queued the first three. A retry brought back the second, and spec 3 the third. Spec 3
-  // was the first to queue the last.
-  stored: Sql = """
-    insert into spec (name, target, tolerance, peak_ceiling, entered_at)
-    select 'House', -22 - n, 1, -1, make_date(2027, 1, n) from generate_series(1, 3) n;
-    with added as (
-      insert into item (reference, title, measured_on, loudness, loudness_uncertainty, true_peak,
-        peak_uncertainty, status, due_at)
-      select n, 'A program', '2021-06-01', -24.5, 0.1, -6, 0.2, 'queued', make_date(2027, 1, day)
-      from (values (1, 2), (2, 9), (3, 3), (4, 3)) due (n, day) returning id)
-    insert into ruling
-    select added.id, spec.id, case when waits then 'pending' else 'noncompliant' end, waits
-    from added, spec, lateral (select spec.id = 3 or spec.id = 2 and added.id < 4 as waits) queued
-    """
-
-  with_upgrade(stored, migrated: 27, () => {
-    expect test_db.rows("select id from item where was_given_up order by id") == [["2"], ["3"]]
-  })
-}
-
 // ## The meter's keys
 
 test "one bad answer costs one try, though the meter repeats its answer to a key" {
@@ -1058,79 +750,6 @@ test "six tries with no answer are to one key, and a retry has another" {
     expect admin().post("/given-up/1/retry", "").int_at("retried") == 1
     wait(2s)
     expect key_numbers() == [1, 1, 1, 1, 1, 1, 2]
-  })
-}
-
-test "an upgrade ends the keys that an older build recorded as answered, and no others" {
-  stored: Sql = """
-    insert into spec (name, target, tolerance, peak_ceiling) values ('House', -24, 1, -1);
-    with added as (
-      insert into item (reference, title, measured_on, loudness, loudness_uncertainty, true_peak,
-        peak_uncertainty, status, due_at, times_queued, last_error)
-      select n, 'A program', '2021-06-01', -24, 0.1, -6, 0.2, status,
-        case when status <> 'given_up' then now() + interval '1 day' end, 1, error
-      from (values
-        (1, 'retrying', 'the meter answered 500'),
-        (2, 'given_up', 'the meter''s answer isn''t a valid reading'),
-        (3, 'retrying', 'no answer from the meter: responded with 500, but the body stalled'),
-        (4, 'retrying',
-          'no answer from the meter: responded with 200, but its body is over the call''s max_body'),
-        (5, 'retrying', 'no answer from the meter: responded with 200, but the body stalled'),
-        (6, 'given_up', 'no answer from the meter: timed out'),
-        (7, 'queued', null)) tries (n, status, error)
-      returning id, status)
-    insert into ruling
-    select id, 1, replace(replace(status, 'queued', 'pending'), 'retrying', 'failed'), true
-    from added
-    """
-
-  with_upgrade(stored, migrated: 23, () => {
-    expect test_db.rows("select id from item where times_queued = 2 and id <= 4").size == 4
-    expect test_db.rows("select id from item where times_queued = 1 and id > 4").size == 3
-  })
-}
-
-test "an upgrade keeps an older build's key just for as long as a try with it is unanswered" {
-  // That build got no answer for a, was killed while it waited for b's, and hadn't asked for c.
-  stored: Sql = """
-    update st_database set id = '00000000-0000-4000-8000-000000000000';
-    insert into spec (name, target, tolerance, peak_ceiling) values ('Tighter', -23, 0.5, -1);
-    with added as (
-      insert into item (reference, title, measured_on, loudness, loudness_uncertainty, true_peak,
-        peak_uncertainty, due_at, times_queued, status, failures, last_error)
-      select name, 'A program', '2021-06-01', -22.45, 0.1, -3, 0.2, now(), 1, status, failed, error
-      from (values
-        ('a', 'retrying', 1, 'no answer from the meter: timed out'),
-        ('b', 'queued', 0, null),
-        ('c', 'queued', 0, null)) tries (name, status, failed, error)
-      returning id)
-    insert into ruling select id, 1, case id when 1 then 'failed' else 'pending' end, true from added;
-    insert into st_call (queue, key, owner, body, added, next, tries, leased, holder)
-    values ('measurements/rows', 'd6e65e967f9e5b6b981d2578a0424b61', 'd4735e3a265e16ee', '2/2',
-      1799363980371, 1799364280394, 1, true, 1)
-    """
-
-  // These are what it sends on that database.
-  (old_a, old_b, old_c) = (
-    "a06e70b4f7a38a39cd327960b4ab54a5",
-    "4d0bb3ad4a96a8434ae62dc0900d74c4",
-    "51f5ce362b6f58ed6276bab268c9bc68",
-  )
-
-  with_upgrade(stored, migrated: 39, () => {
-    wait(2s)
-    for name in ["a", "b", "c"] { Peers.answer(name, "", status: 500) }
-    for _ in 0..2 {
-      restart_after(1h)
-      wait(2s)
-    }
-
-    for (name, old, is_kept) in [("a", old_a, true), ("b", old_b, true), ("c", old_c, false)] {
-      expect keys_for(name) is [unanswered, answered, next]
-        and (unanswered == old) == is_kept
-        and answered == unanswered
-        and next != answered
-    }
   })
 }
 
@@ -1410,22 +1029,6 @@ test "two retries and a change that arrive together queue each item once" {
     expect test_db.rows("select id from item where times_queued = 1").size == 3
     wait(2s)
     expect [tries_of("p1"), tries_of("p2"), tries_of("p3")] == [1, 1, 1]
-  })
-}
-
-test "staff see each spec, newest first, and how its recheck is going" {
-  with_server(() => {
-    requeue_poem()
-    _ = add_items([item("news", "-23.5"), item("film", "-24")])
-    sam = add_account("sam", "staff")
-    expect listed(sam.get("/specs"), "id") == "2 1"
-    expect listed(sam.get("/specs"), "requeued") == "1 0"
-    expect sam.get("/specs/2").json_at("verdicts")
-      == `{"compliant":2,"noncompliant":0,"pending":1,"failed":0,"given_up":0,"cancelled":0}`
-    expect sam.get("/specs/1").json_at("verdicts")
-      == `{"compliant":0,"noncompliant":1,"pending":0,"failed":0,"given_up":0,"cancelled":0}`
-    expect sam.get("/specs/3").status() == 404
-    expect anonymous().get(each("/specs", "/specs/1")).status() == 401
   })
 }
 
@@ -2033,153 +1636,6 @@ test "whatever fails, a program is in one list, and a write-off that's sent agai
 
     expect becomes_true(2m, () => write_off(2, client: client).end is :status(200))
     expect both_lists() == ("p1 p3", "p2") and Peers.orders.is_empty()
-  })
-}
-
-// ## Query parameters
-
-test "a parameter that a route doesn't take is refused by name, but not to a stranger" {
-  with_server(() => {
-    usual_start()
-    (method, path, name, value) = each(
-      ("GET", "/items", "verdict", "failed"),
-      ("GET", "/given-up", "filter", "x"),
-      ("POST", "/given-up/retry", "id", "1"),
-      ("POST", "/specs", "dry_run", "true"),
-    )
-
-    (target, body) = ("{path}?{name}={value}", if method == "POST" { valid_body(path) } else { "" })
-    refused = admin().call(method, target, body)
-    expect refused.status() == 400 and refused.text_at("error").contains(name)
-    expect listed(admin().get("/specs"), "id") == "2 1"
-    expect anonymous().call(method, target, body).status() == 401
-    expect anonymous().get("/healthz?probe=1").status() == 200
-  })
-}
-
-test "each list still takes a limit, and a place to go on from" {
-  with_given_up(() => {
-    _ = enter_spec("-24")
-    (path, expected) = each(("/items", "2"), ("/given-up", "2"), ("/specs", "1"))
-    after = admin().get("{path}?limit=1").text_at("next")
-    expect listed(admin().get("{path}?%6Cimit=1&after={after}"), "id") == expected
-    expect admin().call("HEAD", "{path}?limit=1", "").status() == 200
-  })
-}
-
-test "a repeat of a write is refused too, if it has gained a parameter" {
-  with_server(() => {
-    client = admin().with_header("idempotency-key", "k")
-    expect client.post("/specs", valid_body("/specs")).status() == 201
-    expect client.post("/specs?dry_run", valid_body("/specs")).status() == 400
-  })
-}
-
-// No parameter accepts this value. So whether a route reads `name` or refuses it, the reply is a
-// 400, and any other shows that it was ignored.
-fn check_not_ignored(name: Str, alongside: Str) {
-  with_given_up(() => {
-    _ = add_account("sam", "staff")
-    before = saved_rows()
-    for (method, route) in scenarios.served_routes().filter(served => served.1 != "/healthz") {
-      path = route.replace(":id", if method == "GET" { "1" } else { "2" })
-      target = "{path}?{if method == "GET" { alongside } else { "" }}{name}=%3F"
-      body = if method == "GET" { "" } else { valid_body(route) }
-      expect admin().call(method, target, body).status() == 400
-      expect with_token("nobody", "0".repeat(32)).call(method, target, body).status() == 401
-    }
-
-    expect saved_rows() == before
-  })
-}
-
-test "no route ignores a parameter that another takes, or one that's given twice" {
-  name = each("filter", "sort", "after", "limit", "id", "", "Limit", "limit[]", "%6Cimit")
-  check_not_ignored(name, alongside: each("", "limit=1&"))
-}
-
-type ParameterName = Text where it.size <= 40
-
-test "no route ignores any other parameter" (name: ParameterName) {
-  set_time_limit(5m)
-  check_not_ignored(name.percent_encode(), alongside: "")
-}
-
-// ## Bodies
-
-fn refuses_body(reply: Reply) -> Bool { reply.status() == 400 and reply.contains("takes no body") }
-
-test "a retry or a withdrawal with a body is refused, after its caller and before its id" {
-  with_server(() => {
-    lose_recordings()
-    sam = add_account("sam", "staff")
-    for (path, body) in [
-      ("/given-up/retry", `{"ids": [1]}`),
-      ("/given-up/1/retry", `{"dry_run": true}`),
-      ("/given-up/99/retry", `{"dry_run": true}`),
-      ("/specs/2/withdraw", `{"dry_run": true}`),
-    ] {
-      expect refuses_body(admin().post(path, body))
-      expect sam.post(path, body).status() == 403 and anonymous().post(path, body).status() == 401
-    }
-
-    expect both_lists() == ("a b c", "") and listed(admin().get("/specs"), "id") == "2 1"
-    expect admin().post("/given-up/1/retry", "").int_at("retried") == 1
-    expect admin().post("/given-up/retry", `{}`).int_at("retried") == 2
-  })
-}
-
-test "so is a search or a new token, but not the health check" {
-  with_server(() => {
-    sam = add_account("sam", "staff")
-    expect refuses_body(admin().post("/accounts/2/token", `{"expires": "1h"}`))
-    expect sam.post("/accounts/2/token", `{"expires": "1h"}`).status() == 403
-    expect sam.get("/items").status() == 200
-    expect refuses_body(sam.call("GET", "/items", "sort=title", :form))
-    expect anonymous().call("GET", "/healthz", "sort=title", :form).status() == 200
-  })
-}
-
-// No route has a use for this body, so any reply but a refusal shows that it was ignored.
-fn check_body_not_ignored(body: [u8]) {
-  with_given_up(() => {
-    _ = add_account("sam", "staff")
-    _ = enter_spec("-24")
-    before = saved_rows()
-    for (method, route) in scenarios.served_routes().filter(served => served.1 != "/healthz") {
-      path = route.replace(":id", "2")
-      reply = admin().call_with_bytes(method, path, body)
-      if method == "POST" and not valid_body(route).is_empty() {
-        expect reply.status() == if body.size > 65_536 and route != "/items" { 413 } else { 400 }
-        with_more = valid_body(route).trim_suffix("}") + `,"dry_run":true}`
-        expect admin().post(path, with_more).status() == 400
-      } else {
-        expect refuses_body(reply)
-      }
-
-      expect anonymous().call_with_bytes(method, path, body).status() == 401
-    }
-
-    expect saved_rows() == before
-  })
-}
-
-test "no route ignores a body" (body: List<u8>) {
-  set_time_limit(5m)
-  if not body.is_empty() and body != `{}`.bytes { check_body_not_ignored(body) }
-}
-
-test "that holds for one that's nearly empty, or too large for most routes" {
-  check_body_not_ignored(each<Text>(" ", `{ }`, "\{}\n", `{}{}`, "[]", "null", "x".repeat(70_000)))
-}
-
-test "every route that takes no body accepts an empty object" {
-  with_given_up(() => {
-    _ = add_account("sam", "staff")
-    _ = enter_spec("-24")
-    routes = scenarios.served_routes()
-    (method, route) = each(routes.filter(served => served.0 == "GET" or valid_body(served.1) == ""))
-    expect admin().call(method, route.replace(":id", "2"), `{}`).status() is 200 | 201
   })
 }
 

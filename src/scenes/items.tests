@@ -1,0 +1,30 @@
+// Adding programs to the archive.
+import server/test_db
+import /src/main { with_server }
+import ./helpers/requests { add_account, add_items, enter_spec, item, references, verdicts }
+
+with main
+
+test "a new item is judged by the spec in force" {
+  with_server(() => {
+    expect add_items([item("news", "-23")]).status() == 409
+    _ = enter_spec("-23")
+    added = add_items([item("news", "-23"), item("advert", "-18"), item("film", "-23", "0.5")])
+    expect added.int_at("added") == 3
+    expect verdicts() == "compliant noncompliant noncompliant"
+  })
+}
+
+test "a batch is refused whole if it repeats a reference, or isn't an engineer's" {
+  with_server(() => {
+    _ = enter_spec("-23")
+    _ = add_items([item("news", "-23")])
+    repeated = add_items([item("film", "-23"), item("news", "-20")])
+    expect repeated.status() == 409 and repeated.contains("items[1]")
+    expect add_items([item("film", "-23"), item("film", "-20")]).status() == 409
+    expect add_items([item("film", "-23")], add_account("sam", "staff")).status() == 403
+    expect add_items([]).status() == 400
+    expect test_db.rows("select id from item").size == 1
+    expect references("loudness = -23") == "news"  // An import can't correct a reading.
+  })
+}
