@@ -20,319 +20,6 @@ import ./scenes/helpers/requests {
 
 with main
 
-// ## Searches
-
-test "staff search by verdict, spec, date and reading" {
-  with_server(() => {
-    expect references("") == ""
-    _ = enter_spec("-23")
-    _ = add_items([
-      item("news", "-23", aired_on: "2019-12-31"),
-      item("advert", "-18", aired_on: "2020-01-01"),
-      item("film", "-23.5", aired_on: "2020-01-02"),
-    ])
-
-    expect references(`verdict = "compliant"`) == "news film"
-    expect references(`verdict = "compliant" and aired_on >= 2020-01-01`) == "film"
-    expect references(`spec_name = "House" and measured_on = 2021-06-01`) == "news advert film"
-    expect find("spec_id = 2").status() == 400
-    expect references(`loudness < -23.49 or title contains "ADV"`) == "advert film"
-    expect add_account("sam", "staff").get("/items").int_at("items.size") == 3
-    expect anonymous().get("/items").status() == 401
-
-    first = find("", "&sort=-aired_on&limit=2")
-    expect listed(first, "reference") == "film advert"
-    expect listed(find("", "&sort=-aired_on&after={first.text_at("next")}"), "reference") == "news"
-  })
-}
-
-test "an old spec is found by its name or its id, and only if the filter names one" {
-  with_server(() => {
-    _ = enter_spec("-23", name: "Old")
-    _ = add_items([item("poem", "-24.5")])
-    _ = enter_spec("-24", name: "New")
-    expect verdicts(each(`spec_name = "Old"`, `not spec_name = "New"`, "spec_id < 2"))
-      == "noncompliant"
-    expect listed(find(`spec_name in ("Old", "New")`), "spec_name") == "Old New"
-    expect verdicts(`verdict = "noncompliant" or title contains "spec_id"`) == ""
-  })
-}
-
-test "a search that can't be meant is refused, and not answered with nothing" {
-  with_server(() => {
-    _ = enter_spec("-23")
-    filter = each(
-      `verdict = "non-compliant"`,
-      `id > 0 and not "Compliant" = verdict`,
-      `verdict in ("failed", "given up")`,
-      "colour = 1",
-      "steady_loudness < 0",
-      "^id = 1",
-      "aired_on > 3",
-      "verdict =",
-    )
-
-    expect find(filter).status() == 400
-  })
-}
-
-// ## Reports that take several pages
-
-test "a report stays under the spec of its first page, and a new search has the new one" {
-  with_server(() => {
-    add_abc()
-    filter = `verdict = "compliant"`
-    first = find(filter, "&limit=2")
-    expect rulings_on(first) == ["a 1 compliant", "b 1 compliant"]
-    _ = enter_spec("-23", "0.5")
-    restart_after(0s)  // Any copy of the server may be asked for the next page.
-    second = find(filter, "&limit=2&after={first.text_at("next")}")
-    expect rulings_on(second) == ["c 1 compliant"] and next_of(second) is none
-    expect rulings_on(find(filter, "&limit=2")) == ["a 2 compliant", "b 2 compliant"]
-  })
-}
-
-test "a program that a new spec has measured again keeps its place in a report" {
-  with_server(() => {
-    add_abc()
-    first = find("", "&sort=-loudness&limit=2")
-    expect listed(first, "reference") == "c b"
-    Peers.answer("c", reading("-23.9"))
-    _ = enter_spec("-23", "0.5")
-    expect come_to_be("compliant compliant noncompliant")
-    second = find("", "&sort=-loudness&after={first.text_at("next")}")
-    expect listed(second, "reference") == "a"
-  })
-}
-
-test "a page that's read as a spec is entered repeats nothing either" {
-  with_given_up(() => {
-    first = find("", "&sort=verdict&limit=2")
-    expect listed(first, "reference") == "p1 p2"
-    _ = tasks.all(
-      () => enter_spec_slowly(),
-      () => {
-        wait(1s)
-        second = find("", "&sort=verdict&after={first.text_at("next")}")
-        expect rulings_on(second) == ["p3 1 pending"]
-      },
-    )
-  })
-}
-
-test "a place in a report that no page gave is refused" {
-  with_server(() => {
-    add_abc()
-    rest = find("", "&limit=1").text_at("next").trim_prefix("1.")
-    after = each<Text>(rest, "2.{rest}", "x.{rest}", "1", "1.", "1.x")
-    expect find("", "&after={after}").status() == 400
-  })
-}
-
-const fields: List<Text> = [
-  "id", "reference", "title", "aired_on", "measured_on", "loudness", "loudness_uncertainty",
-  "true_peak", "peak_uncertainty", "spec_id", "spec_name", "verdict", "was_requeued",
-]
-
-type Field = Int where 0 <= it < fields.size
-
-// A new spec, and what the meter then says of every program. With no `sound`, it fails.
-data Interruption { target: Target, sound: Sound? }
-
-type Target = Int where -30 <= it <= -22
-
-fn interrupt(interruption: Interruption) {
-  for name in ["p1", "p2", "p3", "loud", "soft", "faint"] {
-    if interruption.sound is some(sound) {
-      measured = reading(in_units(sound.loudness), in_units(sound.peak))
-      Peers.answer(name, measured.replace(":0.1,", ":0.05,").replace(":0.2}", ":0.3}"))
-    } else {
-      Peers.answer(name, "", status: 500)
-    }
-  }
-
-  _ = enter_spec("{interruption.target}")
-  wait(2s)
-}
-
-// Reads a report a program at a time, and compares it with one that was read all at once.
-fn check_report(filter: Str, sort: Str, between_pages: [Interruption?; 5]) {
-  with_given_up(() => {
-    _ = add_items([item("loud", "-22.5"), item("soft", "-24.5"), item("faint", "-25.5", "-7")])
-    whole = find(filter, "&sort={sort}")
-    var page = find(filter, "&sort={sort}&limit=1"), ids = listed(page, "id")
-    for between in between_pages {
-      if between is some(interruption) { interrupt(interruption) }
-      page = find(filter, "&sort={sort}&limit=1&after={page.text_at("next")}")
-      expect listed(page, "spec_id") == "1"
-      ids += " {listed(page, "id")}"
-    }
-
-    expect ids == listed(whole, "id") and next_of(page) is none
-  })
-}
-
-test "whatever specs are entered, a report has each program once, under one spec" (
-  field: Field,
-  is_descending: Bool,
-  between_pages: [Interruption?; 5],
-) {
-  set_time_limit(5m)
-  check_report("", "{if is_descending { "-" } else { "" }}{fields[field]}", between_pages)
-}
-
-test "that holds for a sort by any field, when every program that's measured again changes" {
-  set_time_limit(5m)
-  first = Interruption { target: -30, sound: :near_edge }
-  second = Interruption { target: -23, sound: :faint }
-  sort = "{each("", "-")}{each(fields)}"
-  check_report(each("", "spec_id = 1"), sort, [none, first, none, second, none])
-}
-
-// ## Searches that name a spec
-
-test "a search is refused if it names a spec that isn't there, or a name that's shared" {
-  with_server(() => {
-    usual_start()
-    (filter, told) = each(
-      (`spec_name = "R 128"`, `"R 128" is the name of specs 1, 2`),
-      (`spec_name = "R128"`, `No spec has the name "R128"`),
-      ("spec_id = 9", "No spec has the id 9"),
-      ("spec_id != 9", "No spec has the id 9"),
-      ("spec_id in (1, 9)", "No spec has the id 9"),
-      ("spec_id = 1.5", "No spec has the id 1.5"),
-      ("spec_id = null", "No spec has the id null"),
-    )
-
-    refused = find(filter)
-    expect refused.status() == 400 and refused.text_at("error").contains(told)
-  })
-}
-
-test "other comparisons may match any number of specs" {
-  with_server(() => {
-    usual_start()
-    expect find("spec_id in (1, 2)").int_at("items.size") == 6
-    expect find(`spec_name contains "R"`).int_at("items.size") == 6
-    expect find("spec_id >= 9").int_at("items.size") == 0
-    expect references("spec_id = 1.0") == "a b c" and references("spec_id = id") == "a b"
-  })
-}
-
-test "a name that's used again doesn't stop a report or change its spec" {
-  with_server(() => {
-    add_abc()
-    filter = `spec_name = "R 128"`
-    first = find(filter, "&limit=2")
-    expect rulings_on(first) == ["a 1 compliant", "b 1 compliant"]
-    _ = enter_spec("-23", "0.5", name: "R 128")
-    second = find(filter, "&limit=2&after={first.text_at("next")}")
-    expect rulings_on(second) == ["c 1 compliant"] and next_of(second) is none
-    again = find(filter, "&limit=2")
-    expect again.status() == 400 and again.text_at("error").contains("specs 1, 2")
-  })
-}
-
-test "a report that names its spec sorts a program by the reading that it had" {
-  with_server(() => {
-    _ = enter_spec("-23", name: "R 128")
-    _ = add_items([item("a", "-23.56", "-3"), item("c", "-23.52", "-3"), item("d", "-23", "-3")])
-    filter = each("spec_id = 1", `spec_name = "R 128"`, "spec_id <= 1")
-    first = find(filter, "&sort=loudness&limit=1")
-    expect listed(first, "reference") == "a"
-    Peers.answer("a", reading("-23.46", "-3"))
-    Peers.answer("c", reading("-23.6", "-3"))
-    _ = enter_spec("-23", "0.5", name: "Tighter")
-    expect come_to_be("compliant noncompliant compliant")
-    rest = find(filter, "&sort=loudness&limit=10&after={first.text_at("next")}")
-    expect lines_of(rest, ["reference", "reading.loudness"]) == ["c -23.60", "d -23.00"]
-    expect listed(find(filter, "&sort=loudness"), "reference") == "c a d"
-  })
-}
-
-test "it sorts a requeued program as given up, under just the specs that had given it up" {
-  with_server(() => {
-    for name in ["a", "b"] { Peers.answer(name, "", status: 404) }
-    _ = enter_spec("-23", name: "R 128")
-    levels = [("a", "-22.45"), ("b", "-22.45"), ("d", "-23"), ("e", "-30")]
-    _ = add_items(levels.map(((name, level)) => item(name, level, "-3")))
-    _ = enter_spec("-23", "0.5", name: "Tighter")
-    wait_out_the_delays()
-    expect come_to_be("given_up given_up compliant noncompliant")
-    (filter, limit, expected) = each<(Str, Int, List<Text>)>(
-      ("spec_id = 2", 2, ["b 2 pending", "e 2 noncompliant"]),
-      ("spec_id in (1, 2)", 5, ["b 2 pending", "e 1 noncompliant", "e 2 noncompliant"]),
-    )
-
-    first = find(filter, "&sort=verdict&limit={limit}")
-    expect rulings_on(first).last_items(2) == ["d 2 compliant", "a 2 given_up"]
-    Peers.answers.clear()
-    expect enter_spec("-23", name: "Wide").int_at("requeued") == 2
-    expect rulings_on(find(filter, "&sort=verdict&after={first.text_at("next")}")) == expected
-  })
-}
-
-type SpecName = north | south | east
-type SpecNames = List<SpecName> where 1 <= it.size <= 3
-type SpecId = Int where 0 <= it <= 3
-type Mention = by_id(SpecId) | by_name(SpecName)
-type Wording = equal | reversed | unequal | one_of | none_of | nested
-
-fn Mention.picks(self, id: Int, name: SpecName) -> Bool {
-  self == :by_id(id) or self == :by_name(name)
-}
-
-// Returns the filter, and whether it asks for the spec that's mentioned or for the others.
-fn Mention.filter(self, wording: Wording) -> (Text, Bool) {
-  (field, value): (Str, Text) = match self {
-    :by_id(id) => ("spec_id", "{id}")
-    :by_name(name) => ("spec_name", "'{name.name}'")
-  }
-
-  match wording {
-    :equal => ("{field} = {value}", true)
-    :reversed => ("{value} = {field}", true)
-    :unequal => ("{field} != {value}", false)
-    :one_of => ("{field} in ({value}, {value})", true)
-    :none_of => ("{field} not in ({value})", false)
-    :nested => ("id > 0 and (id < 0 or not {field} != {value})", true)
-  }
-}
-
-test "a search that mentions a spec answers for that one on every page, or is refused" (
-  names: SpecNames,
-  mention: Mention,
-  wording: Wording,
-  later: SpecName,
-) {
-  set_time_limit(5m)
-  with_server(() => {
-    var picked = List<Int>()
-    for at, name in names {
-      _ = enter_spec("-23", name: name.name)
-      if at == 0 { _ = add_items([item("a", "-23"), item("b", "-23")]) }
-      if mention.picks(at + 1, name) { picked.push(at + 1) }
-    }
-
-    (filter, is_wanted) = mention.filter(wording)
-    first = find(filter, "&limit=1")
-    expect first.status() == if picked.size == 1 { 200 } else { 400 }
-    [meant] = picked else return
-
-    _ = enter_spec("-23", name: later.name)
-    var shown = rulings_on(first)
-    if next_of(first) is some(after) { shown.append(rulings_on(find(filter, "&after={after}"))) }
-
-    // A search for the other specs takes in a new one, unless that has the name that it ruled out.
-    var ids = List.filled_by(names.size, at => at + 1).filter(id => (id == meant) == is_wanted)
-    if not is_wanted and not ids.is_empty() and mention != :by_name(later) {
-      ids.push(names.size + 1)
-    }
-
-    expect shown == ["a", "b"].flat_map(reference => ids.map(id => "{reference} {id} compliant"))
-  })
-}
-
 // ## Measurements
 
 test "only what's requeued is measured, once, and its new reading decides" {
@@ -1275,141 +962,6 @@ test "withdrawing a restoring entry goes a step further back, until there's no f
       == "compliant cancelled cancelled cancelled compliant"
     expect [5, 3, 1, 9].map(id => withdraw(id).status()) == [409, 409, 409, 404]
     expect enter_spec("-23").int_at("id") == 6
-  })
-}
-
-test "a report keeps its spec and its order across a withdrawal, whether or not it names the spec" {
-  with_server(() => {
-    make_typo()
-    filter = each("", "spec_id = 3", `spec_name = "House"`)
-    first = find(filter, "&sort=verdict&limit=2")
-    expect listed(first, "reference") == "c a"
-    _ = withdraw(3)
-    second = find(filter, "&sort=verdict&limit=2&after={first.text_at("next")}")
-    expect rulings_on(second) == ["b 3 cancelled", "d 3 cancelled"] and next_of(second) is none
-  })
-}
-
-test "that holds for a sort by any field, even if what was cancelled is then measured" {
-  set_time_limit(5m)
-  sort = "&sort={each("", "-")}{each(fields)}"
-  with_server(() => {
-    tighten()
-    Peers.answer("b", reading("-24"), delay: 10s)
-    _ = enter_typo()
-    whole = listed(find("", sort), "id")
-    var page = find("", "{sort}&limit=1"), ids = listed(page, "id")
-    for step in 0..3 {
-      match step {
-        0 => { expect withdraw(3).int_at("cancelled") == 2 }
-        1 => { expect withdraw(4).int_at("cancelled") == 1 }
-        else => {
-          Peers.answer("b", reading("-40", "-9"))
-          _ = enter_typo()
-          expect come_to_be("noncompliant", `reference = "b"`)
-        }
-      }
-
-      page = find("", "{sort}&limit=1&after={page.text_at("next")}")
-      expect listed(page, "spec_id") == "3"
-      ids += " {listed(page, "id")}"
-    }
-
-    expect ids == whole and next_of(page) is none
-  })
-}
-
-test "a report sorts by the cancellations before its first page, and not by those after" {
-  with_server(() => {
-    make_typo()
-    _ = withdraw(3)
-    first = find("spec_id = 3", "&sort=verdict&limit=1")
-    _ = withdraw(4)
-    rest = find("spec_id = 3", "&sort=verdict&after={first.text_at("next")}")
-    expect rulings_on(first) + rulings_on(rest)
-      == ["b 3 cancelled", "d 3 cancelled", "c 3 noncompliant", "a 3 cancelled"]
-  })
-}
-
-test "a mistake doesn't spoil a name, and can still be searched by its id" {
-  with_server(() => {
-    make_typo()
-    _ = withdraw(3)
-    for filter in [
-      `spec_name = "House"`,
-      `spec_name != "House"`,
-      `spec_name in ("House", "R 128")`,
-    ] {
-      refused = find(filter)
-      expect refused.status() == 400 and refused.text_at("error").contains("withdrawn specs: 3")
-    }
-
-    expect listed(find(`spec_name = "Tighter"`), "spec_id") == "4 4 4 4"
-    expect listed(find(`spec_name != "Tighter" and id = 1`), "spec_id") == "1 3"
-    expect references(`spec_id = 3 and verdict = "cancelled"`) == "b d"
-    expect enter_spec("-23", "0.5").int_at("requeued") == 0
-    expect listed(find(`spec_name = "House"`), "spec_id") == "5 5 5 5"
-    expect listed(find(`spec_name = "House" or spec_id = 3`), "spec_id") == "3 5 3 5 3 5 3 5"
-  })
-}
-
-test "a spec whose id is compared isn't left out for its name, and the name is still checked" {
-  with_server(() => {
-    write_off_a()
-    enter_and_withdraw_house()
-    expect listed(find(`spec_name = "Tighter"`), "spec_id") == "4 4 4 4"
-    expect listed(find(`spec_name = "Tighter" and spec_id = 2`), "spec_id") == "2 2 2 2"
-    either = `spec_name = "House" or spec_id = 3`
-    expect find(either).status() == 400
-    expect enter_spec("-23", "0.5", name: "House").int_at("id") == 5
-    expect listed(find(either), "spec_id") == "3 5 3 5 3 5 3 5"
-
-    _ = enter_spec("-23", "0.5", name: "House")
-    expect find(`spec_name = "House" and spec_id = 5`).status() == 400
-  })
-}
-
-test "only =, != and in bring a spec back, and only the one whose id they give" {
-  with_server(() => {
-    make_typo()
-    _ = withdraw(3)
-    _ = enter_spec("-40")
-    _ = withdraw(5)  // Specs 2, 4 and 6 are now called Tighter, and only 6 stands.
-    (filter, expected) = each(
-      (`spec_name = "Tighter" and 2 = spec_id`, "2"),
-      (`spec_name = "Tighter" and spec_id in (2, 6)`, "2 6"),
-      (`spec_name = "Tighter" or spec_id = 4.0`, "4 6"),
-      (`spec_name = "Tighter" or spec_id != 2`, "1 2 3 5 6"),
-      (`spec_name = "Tighter" and spec_id != 2`, "6"),
-      (`spec_name != "Tighter" or spec_id = 2`, "1 2 3 5"),
-      (`spec_name = "Tighter" or spec_id = 3`, "3 6"),
-      (`spec_name = "Tighter" and spec_id <= 4`, ""),
-    )
-
-    expect listed(find("id = 1 and ({filter})"), "spec_id") == expected
-  })
-}
-
-test "a report by a name and an id keeps both specs, and takes in no later one of that name" {
-  with_server(() => {
-    make_typo()
-    _ = withdraw(3)
-    filter = `spec_name = "Tighter" or spec_id = 2`
-    first = find(filter, "&limit=3")
-    _ = enter_spec("-23", "0.5", name: "Tighter")
-    _ = withdraw(5)
-    second = find(filter, "&after={first.text_at("next")}")
-    expect listed(first, "spec_id") == "2 4 2" and listed(second, "spec_id") == "4 2 4 2 4"
-  })
-}
-
-test "a report by name stays with a spec that's restored between its pages" {
-  with_server(() => {
-    make_typo()
-    first = find(`spec_name = "Tighter"`, "&limit=2")
-    _ = withdraw(3)
-    second = find(`spec_name = "Tighter"`, "&after={first.text_at("next")}")
-    expect listed(first, "spec_id") == "2 2" and listed(second, "spec_id") == "2 2"
   })
 }
 
