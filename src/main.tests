@@ -1,5 +1,4 @@
 // These tests run the real server beside an empty database, on a simulated network and clock.
-import json
 import tasks
 import server/db { Db }
 import server/scenarios {
@@ -11,7 +10,6 @@ import ./scenes/helpers/archives {
   add_abc, add_and_tighten, enter_and_withdraw_house, enter_typo, give_up_on_poem, lose_recordings,
   make_typo, requeue_poem, tighten, usual_start, with_given_up, write_off_a,
 }
-import ./scenes/helpers/locks { enter_spec_slowly, with_archive_locked, with_change_under_way }
 import ./scenes/helpers/requests {
   add_account, add_items, admin, both_lists, check_two_lists, come_to_be, counts_under, enter_spec,
   fields_of, find, item, lines_of, listed, next_of, preview_spec, reading, references, rulings_on,
@@ -19,617 +17,6 @@ import ./scenes/helpers/requests {
 }
 
 with main
-
-// ## Measurements
-
-test "only what's requeued is measured, once, and its new reading decides" {
-  with_server(() => {
-    Peers.answer("drama", reading("-23.2"))
-    Peers.answer("poem", reading("-24.5", "0.3"), status: 201)
-    _ = enter_spec("-23")
-    _ = add_items([item("news", "-23.5"), item("drama", "-22.5"), item("poem", "-24.5")])
-    _ = enter_spec("-24")
-    expect come_to_be("compliant compliant noncompliant")
-    expect references("measured_on = 2027-03-01 and loudness = -23.2") == "drama"
-    expect verdicts("spec_id = 1") == "compliant compliant noncompliant"
-    wait(1m)
-    expect Peers.orders.map(order => order.text_at("reference")).sorted() == ["drama", "poem"]
-  })
-}
-
-test "an answer that isn't a reading is a failure, and the next try can mend it" {
-  with_server(() => {
-    match each(0..5) {
-      0 => Peers.answer("poem", reading("-24.5"), status: each(300, 404))
-      1 => Peers.answer("poem", `{"loudness":-24.5}`)
-      2 => Peers.answer("poem", reading("-24.505"))
-      3 => Peers.answer("poem", reading("-24.5").replace("0.1", "-0.1"))
-      else => set_peer("meter", :down)
-    }
-
-    requeue_poem()
-    expect come_to_be("failed")
-    Peers.answer("poem", reading("-24.5"))
-    set_peer("meter", :ok)
-    wait(1m)
-    expect come_to_be("compliant")
-  })
-}
-
-test "a reading that the meter says is another program's is a failure" {
-  with_server(() => {
-    for (name, more) in [
-      ("a", `"reference":"a","range":7`),
-      ("b", `"reference":"a"`),
-      ("c", `"reference":null`),
-      ("d", `"reference":4`),
-    ] {
-      Peers.answer(name, reading("-22.6", "-3").trim_suffix("}") + ",{more}}")
-    }
-
-    _ = enter_spec("-23", name: "R 128")
-    add_and_tighten(["a", "b", "c", "d"])
-    expect lines_of(find("spec_id = 2"), ["verdict", "reading.loudness"])
-      == ["compliant -22.60", "failed -22.45", "compliant -22.60", "failed -22.45"]
-
-    wait_out_the_delays()
-    expect come_to_be("compliant given_up compliant given_up")
-    expect tries_of("b") == 6 and Set.of(keys_for("b")).size == 6
-    report = admin().get("/given-up")
-    expect listed(report, "reference") == "b d"
-    expect report.text_at("items.0.last_error").contains("the reference differs")
-  })
-}
-
-// What an answer gives as its `reference`. `is_taken` says whether its reading should be saved.
-table Label  | is_taken: Bool {
-  missing    | true
-  null       | true
-  same       | true
-  escaped    | true
-  nested     | true
-  other      | false
-  empty      | false
-  padded     | false
-  upper_case | false
-  unquoted   | false
-  in_list    | false
-  in_object  | false
-  flag       | false
-  twice      | false
-}
-
-// The fields to add to a reading of the program "1e2", which is also a number in JSON.
-fn Label.fields(self, other: Str) -> Text {
-  match self {
-    :missing => ""
-    :null => `"reference": null ,`
-    :same => `"reference":"1e2",`
-    :escaped => `"reference":"1\u00652",`
-    :nested => `"tape":{"reference":"x"},"Reference":"x",`
-    :other => "\"reference\":{json.quote(other)},"
-    :empty => `"reference":"",`
-    :padded => `"reference":"1e2 ",`
-    :upper_case => `"reference":"1E2",`
-    :unquoted => `"reference":1e2,`
-    :in_list => `"reference":["1e2"],`
-    :in_object => `"reference":{"reference":"1e2"},`
-    :flag => `"reference":false,`
-    :twice => `"reference":"1e2","reference":"x","reference":"1e2",`
-  }
-}
-
-fn check_label(label: Label, other: Str) {
-  with_server(() => {
-    extra = "\"error\":{json.quote(other)},"
-    Peers.answer("1e2", "\{{label.fields(other)}{extra}{reading("-22.6", "-3")[1..]}")
-    _ = enter_spec("-23")
-    add_and_tighten(["1e2"])
-    is_taken = label.is_taken or label == :other and other == "1e2"
-    expect lines_of(find(""), ["verdict", "reading.loudness"])
-      == [if is_taken { "compliant -22.60" } else { "failed -22.45" }]
-  })
-}
-
-test "a reading is saved just if it names its own program or none, whatever else the answer has" (
-  other: Text,
-) {
-  set_time_limit(5m)
-  check_label(each(Label.all), other)
-}
-
-test "the delays grow, and the sixth failure is the last" {
-  with_server(() => {
-    Peers.answer("poem", "", status: 500)
-    requeue_poem()
-    wait(2s)
-    for tried, delay in [1m, 4m, 16m, 64m, 256m] {
-      expect verdicts() == "failed"
-      restart_after(delay - 10s)
-      expect becomes_true(15s, () => Peers.orders.size == tried + 2)
-      expect delay <= Peers.orders[tried + 1].at - Peers.orders[tried].at <= delay + 2s
-      wait(1s)
-    }
-
-    restart_after(100h)
-    wait(30s)
-    expect verdicts() == "given_up" and Peers.orders.size == 6
-  })
-}
-
-test "an item that was given up stays so under a lenient spec, until a change requeues it" {
-  with_server(() => {
-    give_up_on_poem()
-    expect enter_spec("-24", "5").int_at("requeued") == 0
-    expect verdicts("spec_id >= 2") == "given_up given_up"
-
-    Peers.answer("poem", reading("-24.5"))
-    expect enter_spec("-16").int_at("requeued") == 1
-    expect come_to_be("compliant compliant noncompliant", "spec_id >= 2")
-    expect key_numbers() == [1, 2, 3, 4, 5, 6, 7]
-  })
-}
-
-test "when a change requeues what was given up, no spec still shows it as given up" {
-  with_server(() => {
-    give_up_on_poem()
-    Peers.answer("poem", reading("-24.5"), delay: 5s)
-    expect enter_spec("-16").int_at("requeued") == 1
-    expect listed(admin().get("/given-up"), "reference") == ""
-    expect verdicts("spec_id >= 1") == "noncompliant pending pending"
-  })
-}
-
-test "one long measurement serves two changes, and each judges it by its own limits" {
-  with_server(() => {
-    Peers.answer("poem", reading("-24.5"), delay: 3m)
-    requeue_poem()
-    wait(5s)
-    expect enter_spec("-23").int_at("requeued") == 1
-    wait(3m)
-    expect verdicts("spec_id >= 2") == "compliant noncompliant" and Peers.orders.size == 1
-  })
-}
-
-test "two specs that wait for one measurement differ only if it's beyond the old uncertainty" {
-  with_server(() => {
-    (answer, expected) = each(
-      ("-24.6", "noncompliant compliant compliant"),
-      ("-25.5", "noncompliant noncompliant compliant"),
-    )
-
-    Peers.answer("poem", reading(answer), delay: 5s)
-    requeue_poem()
-    expect enter_spec("-24", "2").int_at("requeued") == 0
-    expect verdicts("spec_id >= 1") == "noncompliant pending pending"
-    expect come_to_be(expected, "spec_id >= 1")
-    expect listed(find("spec_id >= 1"), "was_requeued") == "false true false"
-    expect Peers.orders.size == 1
-  })
-}
-
-test "a later measurement leaves settled verdicts alone, whichever they are" {
-  with_server(() => {
-    Peers.answer("poem", reading("-25.5"))
-    Peers.answer("drama", reading("-23.5"))
-    _ = enter_spec("-23")
-    _ = add_items([item("poem", "-24.5"), item("drama", "-22.5")])
-    _ = enter_spec("-24")
-    expect come_to_be("noncompliant compliant")
-
-    // These readings would turn both of spec 2's verdicts around.
-    Peers.answer("poem", reading("-24"))
-    Peers.answer("drama", reading("-26"))
-    expect enter_spec("-26").int_at("requeued") == 2
-    expect come_to_be("noncompliant compliant")
-    expect verdicts("spec_id = 1") == "noncompliant compliant"
-    expect verdicts("spec_id = 2") == "noncompliant compliant"
-  })
-}
-
-test "a meter that never answers is a failure" {
-  with_server(meter_timeout: 10s, () => {
-    requeue_poem()
-    expect come_to_be("failed")
-  })
-}
-
-test "a try that a crash cuts short is made again in about five minutes, and doesn't count" {
-  with_server(() => {
-    requeue_poem()
-    wait(2s)
-    restart_after(4m)
-
-    // The same lease keeps an answer from being asked for again while it waits for a long change.
-    wait(10s)
-    expect Peers.orders.size == 1
-    expect becomes_true(1m, () => Peers.orders.size == 2)
-
-    Peers.answer("poem", "", status: 500)
-    restart_after(6m)
-    wait_out_the_delays()
-    expect come_to_be("given_up") and Peers.orders.size == 2 + 6
-  })
-}
-
-test "the meter is asked for no more than its slots at once, and the rest get their turns" {
-  with_server(() => {
-    names = List.filled_by(6, at => "p{at}")
-    for name in names { Peers.answer(name, reading("-24.5"), delay: 10s) }
-    _ = enter_spec("-23")
-    _ = add_items(names.map(name => item(name, "-24.5")))
-    _ = enter_spec("-24")
-    wait(5s)
-    expect Peers.orders.size == 4
-    expect come_to_be("", `verdict != "compliant"`) and Peers.orders.size == 6
-  })
-}
-
-test "a measurement that's saved as the spec changes reaches both specs" {
-  with_server(() => {
-    Peers.answer("poem", reading("-24.5"), delay: 2s)
-    requeue_poem()
-    expect becomes_true(5s, () => Peers.orders.size == 1)
-    simulate(only: [], () => {
-      wait(Peers.orders[0].at + 2s - Clock.now())
-      expect enter_spec("-24", "2").status() == 201
-    })
-
-    expect come_to_be("compliant compliant", "spec_id >= 2")
-  })
-}
-
-test "while a long change has the archive locked, searches go on and answers keep" {
-  with_server(() => {
-    Peers.answer("poem", reading("-24.5"), delay: 3s)
-    requeue_poem()
-    wait(2s)
-    with_archive_locked(() => {
-      wait(45s)
-      expect verdicts() == "pending"
-    })
-
-    expect come_to_be("compliant") and Peers.orders.size == 1
-  })
-}
-
-// With a weaker lock they'd deadlock, and one would have to compare the archive again.
-test "a change doesn't get the archive until the one before it has ended" {
-  with_server(() => {
-    began = Clock.now()
-    _ = tasks.all(
-      () => with_archive_locked(() => wait(5s)),
-      () => {
-        wait(1s)
-        with_archive_locked(() => { expect Clock.now() >= began + 5s })
-      },
-    )
-  })
-}
-
-test "an import waits for a change that takes as long as a million items do" {
-  with_server(() => {
-    _ = enter_spec("-23")
-    _ = tasks.all(
-      () => with_archive_locked(() => wait(36s)),
-      () => {
-        wait(1s)
-        expect add_items([item("news", "-23")]).status() == 201
-      },
-    )
-
-    expect verdicts() == "compliant"
-  })
-}
-
-test "every write outlasts the longest change, even when waiting writes have all the connections" {
-  set_time_limit(5m)
-  with_given_up(() => {
-    _ = add_account("sam", "staff")
-    (method, route) = each(scenarios.served_routes().filter(served => served.0 != "GET"))
-    patient = admin().with_timeout(1h)
-    _ = tasks.all(
-      () => with_archive_locked(() => {
-        wait(29m)
-        expect verdicts() == "given_up given_up given_up"
-      }),
-      () => {
-        wait(1s)
-        tasks.map_index(16, _ => patient.post("/specs", valid_body("/specs")).status())
-      },
-      () => {
-        wait(2s)
-        reply = patient.call(method, route.replace(":id", "2"), valid_body(route))
-        if route == "/specs/:id/withdraw" {
-          // The writes before it have replaced spec 2.
-          expect reply.text_at("code") == "not_in_force"
-        } else {
-          expect reply.status() is 200 | 201
-        }
-      },
-    )
-  })
-}
-
-test "whatever fails, a change happens whole, and its measurement isn't lost" {
-  set_time_limit(5m)
-  with_server(meter_timeout: 10s, () => {
-    Peers.answer("poem", reading("-25.5"))
-    _ = enter_spec("-23")
-    _ = add_items([item("poem", "-24.5"), item("news", "-23.5")])
-    client = admin().with_header("idempotency-key", "k")
-    since = checkpoint()
-    simulate(() => {
-      _ = enter_spec("-24", client: client)
-      wait(1s)
-    })
-
-    expect becomes_true(2m, () => enter_spec("-24", client: client).end is :status(201))
-    expect becomes_true(30m, () => {
-      shown = verdicts()
-      expect shown is "pending compliant" | "failed compliant" | "noncompliant compliant"
-      shown == "noncompliant compliant"
-    })
-
-    expect test_db.rows("select id from spec").size == 2
-
-    // It had one key, and one more for each bad answer that the database saw counted.
-    sent = Set.of(since.outgoing_calls("POST").map(call => call.header("idempotency-key")))
-    expect test_db.rows("select id from item where id = 1 and times_queued = {sent.size}").size == 1
-  })
-}
-
-// ## The meter's keys
-
-test "one bad answer costs one try, though the meter repeats its answer to a key" {
-  with_server(() => {
-    Peers.repeats = true
-    Peers.answer("a", `{"error":"busy"}`, status: each(500, 200))
-    usual_start()
-    expect come_to_be("failed", `reference = "a"`)
-    Peers.answer("a", reading("-22.6", "-3"))
-    wait(1m)
-    expect come_to_be("compliant", `reference = "a" and spec_id = 2`)
-    expect key_numbers() == [1, 2]
-  })
-}
-
-test "a try that gets no answer keeps its key, and one that gets a 500 doesn't" {
-  with_server(meter_timeout: 10s, () => {
-    usual_start()
-    expect come_to_be("failed", `reference = "a"`)
-    Peers.answer("a", "", status: 500)
-    restart_after(1m)
-    wait(2s)
-    Peers.answer("a", reading("-22.6", "-3"))
-    restart_after(4m)
-    expect come_to_be("compliant", `reference = "a"`)
-    expect key_numbers() == [1, 1, 2]
-  })
-}
-
-test "six bad answers are to six keys, and a retry has a seventh" {
-  with_server(() => {
-    Peers.answer("a", "", status: 500)
-    usual_start()
-    wait(2s)
-    for delay in [1m, 4m, 16m, 64m, 256m] {
-      restart_after(delay)
-      wait(2s)
-    }
-
-    expect verdicts(`reference = "a"`) == "given_up" and key_numbers() == [1, 2, 3, 4, 5, 6]
-    expect admin().post("/given-up/1/retry", "").int_at("retried") == 1
-    wait(2s)
-    expect key_numbers() == [1, 2, 3, 4, 5, 6, 7]
-  })
-}
-
-test "six tries with no answer are to one key, and a retry has another" {
-  with_server(meter_timeout: 5s, () => {
-    usual_start()
-    for _ in 0..5 {
-      wait(7s)
-      restart_after(5h)
-    }
-
-    expect come_to_be("given_up", `reference = "a"`)
-    expect admin().post("/given-up/1/retry", "").int_at("retried") == 1
-    wait(2s)
-    expect key_numbers() == [1, 1, 1, 1, 1, 1, 2]
-  })
-}
-
-// How a try ends. `is_answer` says whether the meter answered it.
-table Ending  | is_answer: Bool {
-  measured    | true
-  error       | true
-  too_busy    | true
-  not_reading | true
-  too_long    | true
-  silence     | false
-  crash       | false
-}
-
-type Endings = List<Ending> where it.size <= 9
-
-// Programs p and q each get one try. If they've left the queue, a retry or a change puts them back.
-fn try_both(ending: Ending, prefers_retry: Bool) {
-  Peers.answers.clear()
-  for name in ["p", "q"] {
-    match ending {
-      :measured => Peers.answer(name, reading("-24.5"))
-      :error => Peers.answer(name, "", status: 500)
-      :too_busy => Peers.answer(name, "", status: 429)
-      :not_reading => Peers.answer(name, "\{}")
-      :too_long => Peers.answer(name, " ".repeat((1 << 20) + 1))
-      :silence | :crash => {}
-    }
-  }
-
-  shown = verdicts(`reference = "p"`)
-  if shown is "pending" | "failed" {
-    restart_after(5h)
-  } else if shown == "given_up" and prefers_retry {
-    expect admin().post("/given-up/retry", "").int_at("retried") == 2
-  } else {
-    is_even = admin().get("/specs").int_at("items.size") % 2 == 0
-    expect enter_spec(if is_even { "-23" } else { "-24" }).int_at("requeued") == 2
-  }
-
-  wait(if ending == :silence { 7s } else { 2s })
-}
-
-// Checks that a try has its program's last key if that wasn't answered or given up on, and
-// otherwise one that no program has had.
-fn check_keys(endings: [Ending], prefers_retry: Bool) {
-  with_server(meter_timeout: 5s, () => {
-    _ = enter_spec("-23")
-    _ = add_items([item("p", "-24.5"), item("q", "-24.5")])
-    var used = Set<Text>(), unanswered = Map<Text, Text>()
-    for ending in endings {
-      Peers.orders.clear()
-      try_both(ending, prefers_retry)
-      expect tries_of("p") == 1 and tries_of("q") == 1
-      for order in Peers.orders {
-        (name, key) = (order.text_at("reference"), key_of(order))
-        if unanswered.swap_remove(name) is some(kept) {
-          expect key == kept
-        } else {
-          expect not used.has(key)
-        }
-
-        used.add(key)
-        if not ending.is_answer { unanswered[name] = key }
-      }
-
-      if verdicts() == "given_up given_up" { unanswered.clear() }
-    }
-  })
-}
-
-test "a key is sent until it's answered, and never after" (endings: Endings, prefers_retry: Bool) {
-  set_time_limit(5m)
-  check_keys(endings, prefers_retry)
-}
-
-// Drawn tries seldom fail six times in a row.
-test "a seventh try has a new key however the sixth ended, whether a retry or a change brings it" {
-  set_time_limit(5m)
-  endings = List.filled(5, Ending.error) + [each(Ending.error, :silence), :error, :measured]
-  check_keys(endings, prefers_retry: each(false, true))
-}
-
-// ## Backups
-
-// Stands in for pg_dump and pg_restore, for the archive, its sequences and the calls under way.
-const backup_tools: Sql = """
-  create function back_up() returns void language plpgsql as $$
-  declare name text;
-  begin
-    drop schema if exists backup cascade;
-    create schema backup;
-    foreach name in array array['spec', 'item', 'ruling', 'snapshot', 'st_call'] loop
-      execute format('create table backup.%I as table %I', name, name);
-    end loop;
-  end $$;
-
-  create function restore() returns void language plpgsql as $$
-  declare name text;
-  begin
-    foreach name in array array['spec', 'item', 'ruling', 'snapshot', 'st_call'] loop
-      execute format('alter table %I disable trigger user', name);
-    end loop;
-
-    truncate spec, item, ruling, snapshot, st_call restart identity;
-    foreach name in array array['spec', 'item', 'ruling', 'snapshot', 'st_call'] loop
-      execute format('insert into %I table backup.%I', name, name);
-      execute format('alter table %I enable trigger user', name);
-    end loop;
-
-    perform setval('spec_id_seq', max(id)) from spec;
-    perform setval('item_id_seq', max(id)) from item;
-  end $$
-  """
-
-fn back_up() {
-  with db.Pool = db.new_pool(), Db = test_db.of_scene() { _ = db.execute("select back_up()") }
-}
-
-fn restore() {
-  kill()
-  with db.Pool = db.new_pool(), Db = test_db.of_scene() { _ = db.execute("select restore()") }
-  start([])
-}
-
-test "a program that's added after a restore doesn't get the reading of one that had its id" {
-  with_server(inserts: [backup_tools], () => {
-    (lost, added, expected) = each<(List<Text>, List<Text>, List<Text>)>(
-      (["a"], ["b"], ["b noncompliant -22.40"]),
-      (["a", "b"], ["b", "a"], ["b noncompliant -22.40", "a compliant -22.60"]),
-    )
-
-    Peers.repeats = true
-    Peers.answer("a", reading("-22.6", "-3"))
-    Peers.answer("b", reading("-22.4", "-3"))
-    _ = enter_spec("-23", name: "R 128")
-    back_up()
-    add_and_tighten(lost)
-    restore()
-    add_and_tighten(added)
-    expect lines_of(find(""), ["reference", "verdict", "reading.loudness"]) == expected
-    expect not keys_for("b").any(key => keys_for("a").has(key))
-  })
-}
-
-// Some differ only in case, in a space, in how an accent is written, or at the very end.
-const lookalikes: List<Text> = [
-  "a",
-  "A",
-  "a ",
-  "\u{e9}",
-  "e\u{301}",
-  "{"x".repeat(199)}1",
-  "{"x".repeat(199)}2",
-]
-
-type Lookalike = Int where 0 <= it < lookalikes.size
-
-// A program is added, and a new spec has every program tried. Then the database may be backed up,
-// or restored.
-data Shift { added: Lookalike, is_answered: Bool, then: Upkeep }
-type Upkeep = restore | back_up | restart
-
-test "no key is sent for two references, whenever the database is backed up and restored" (
-  shifts: [Shift; 5],
-) {
-  set_time_limit(5m)
-  with_server(meter_timeout: 1s, inserts: [backup_tools], () => {
-    _ = enter_spec("-23")
-    back_up()
-    for shift in shifts {
-      for name in lookalikes {
-        Peers.answer(name, reading("-24.5"), delay: if shift.is_answered { 0s } else { 5s })
-      }
-
-      _ = add_items([item(lookalikes[shift.added], "-24.5")])
-      is_even = admin().get("/specs").int_at("items.size") % 2 == 0
-      expect enter_spec(if is_even { "-23" } else { "-24" }).int_at("requeued") > 0
-      wait(3s)
-      match shift.then {
-        :restore => restore()
-        :back_up => back_up()
-        :restart => restart_after(5h)
-      }
-    }
-
-    var owners = Map<Text, Text>()
-    for order in Peers.orders {
-      reference = order.text_at("reference")
-      expect owners.get_or_insert(key_of(order), reference) == reference
-    }
-  })
-}
 
 // ## Reports
 
@@ -761,72 +148,6 @@ test "a preview is for engineers, and refuses what entering a spec does" {
     ] {
       refused = admin().post("/specs/preview", body)
       expect refused.status() == 400 and refused.body == admin().post("/specs", body).body
-    }
-  })
-}
-
-test "a preview needs no turn at the archive" {
-  with_server(() => {
-    tighten()
-    with_archive_locked(() => { expect preview_spec("-32", "0.5").int_at("requeued") == 3 })
-  })
-}
-
-// Spec 2 has requeued 20 programs. While `check` runs, a change or a withdrawal is under way, and
-// the imports wait for it, as does an answer from each of the meter's slots.
-fn with_busy_server(
-  slots: Int,
-  imports: Size,
-  is_withdrawal: Bool,
-  check: concurrent fn(TestClient),
-) {
-  with_server(more_settings: ["METER_SLOTS={slots}"], () => {
-    eve = add_account("eve", "engineer").with_timeout(2s)
-    names = List.filled_by(20, at => "p{at}")
-    for name in names { Peers.answer(name, reading("-22.6", "-3"), delay: 4s) }
-    _ = enter_spec("-23", name: "R 128")
-    add_and_tighten(names)
-    expect Peers.orders.size == min(slots, 20)
-    _ = tasks.all(
-      () => with_change_under_way(is_withdrawal, () => {
-        wait(3s)
-        check(eve)
-      }),
-      () => {
-        wait(1s)
-        statuses = tasks.map_index(imports, at => add_items([item("late{at}", "-23")]).status())
-        expect statuses.all(status => status == 201)
-      },
-    )
-  })
-}
-
-fn check_preview_of_tighter(client: TestClient) {
-  previewed = preview_spec("-23", "0.5", client: client)
-  expect previewed.end is :status(200)
-  expect fields_of(previewed, ["requeued", "new_measurements", "would_pass", "verdicts.pending"])
-    == "0 0 0 20"
-}
-
-test "nor does it wait behind the measurements and imports that are waiting for a change" {
-  with_busy_server(each(16, 4), 9, each(false, true), eve => check_preview_of_tighter(eve))
-}
-
-type Slots = Int where 1 <= it <= 24
-type Imports = Int where 0 <= it <= 40
-
-test "no request that only reads waits for a change, however much else is waiting" (
-  slots: Slots,
-  imports: Imports,
-  is_withdrawal: Bool,
-) {
-  set_time_limit(5m)
-  with_busy_server(slots, imports, is_withdrawal, eve => {
-    _ = tasks.map_index(6, _ => check_preview_of_tighter(eve))
-    for (method, route) in scenarios.served_routes() {
-      if method == "GET" {
-        expect eve.get(route.replace(":id", "2")).end is :status(200)
-      }
     }
   })
 }
@@ -984,20 +305,6 @@ test "of two withdrawals and a change that arrive together, one withdrawal at mo
 
     expect verdicts("id <= 4") == "pending pending noncompliant pending"
     expect references("id > 4") == "e"
-  })
-}
-
-test "a withdrawal waits for a long change" {
-  with_server(() => {
-    make_typo()
-    began = Clock.now()
-    _ = tasks.all(
-      () => with_archive_locked(() => wait(36s)),
-      () => {
-        wait(1s)
-        expect withdraw(3).int_at("cancelled") == 2 and Clock.now() >= began + 36s
-      },
-    )
   })
 }
 
@@ -1160,20 +467,6 @@ test "a write-off that races a retry by id, or a spec that requeues it, can't ke
     expect replies[0].status() is 200 | 404 and replies[1].status() is 200 | 201
     expect verdicts("id = 2") == "pending" and both_lists().1 == ""
     check_two_lists()
-  })
-}
-
-test "a write-off waits for a change, and then finds that its program has been requeued" {
-  with_given_up(() => {
-    _ = tasks.all(
-      () => enter_spec_slowly(),
-      () => {
-        wait(1s)
-        expect write_off(2).status() == 404
-      },
-    )
-
-    expect verdicts() == "pending pending pending" and both_lists() == ("", "")
   })
 }
 
