@@ -125,4 +125,4 @@ Postgres refuses a commit that breaks one of these, whichever route or job made 
 - That changes of spec and withdrawals take turns, and that every other write waits for one.
 - That valid requests are accepted, and that the database's rules refuse what they should.
 
-src/main.tests runs the server with races, crashes, lost replies and generated requests, and compares it with the plain model in src/model.tests. src/row_rules.tests sends bad writes straight to the database. test/archive.py runs two copies of the built program on 13,000 items, against a model of its own. slow/long_change.py is run by hand.
+The tests in src/scenes/ run the server with races, crashes, lost replies and generated requests, and compare it with the plain model in src/model.tests. src/row_rules.tests sends bad writes straight to the database. test/archive.py runs two copies of the built program on 13,000 items, against a model of its own. slow/long_change.py is run by hand.

@@ -1,5 +1,6 @@
-// A plain model of the archive, written from SPEC.md, NOTES.md and the tickets, for src/main.tests
-// to compare the server with. It shares no code with the server. Every level is in hundredths.
+// A plain model of the archive, written from SPEC.md, NOTES.md and the tickets, for
+// src/scenes/against_model.tests to compare the server with. It shares no code with the server.
+// Every level is in hundredths.
 
 // Few enough that their edges often meet.
 pub table Band | target: Int | tolerance: Int | ceiling: Int {
