@@ -2,7 +2,9 @@
 import tasks
 import server/scenarios { Peers, TestClient, wait }
 import /src/main { with_server }
-import ./helpers/archives { add_and_tighten, make_typo, requeue_poem, tighten, with_given_up }
+import ./helpers/archives {
+  borderline, make_typo, requeue_a, requeue_poem, start_archive, tighten, with_given_up,
+}
 import ./helpers/locks { enter_spec_slowly, with_archive_locked, with_change_under_way }
 import ./helpers/requests {
   add_account, add_items, admin, both_lists, come_to_be, enter_spec, fields_of, item, preview_spec,
@@ -117,7 +119,7 @@ test "while a long change has the archive locked, searches go on and answers kee
 
 test "a preview needs no turn at the archive" {
   with_server(() => {
-    tighten()
+    requeue_a()
     with_archive_locked(() => { expect preview_spec("-32", "0.5").int_at("requeued") == 3 })
   })
 }
@@ -134,8 +136,9 @@ fn with_busy_server(
     eve = add_account("eve", "engineer").with_timeout(2s)
     names = List.filled_by(20, at => "p{at}")
     for name in names { Peers.answer(name, reading("-22.6", "-3"), delay: 4s) }
-    _ = enter_spec("-23", name: "R 128")
-    add_and_tighten(names)
+    start_archive(borderline(names))
+    tighten(requeues: 20)
+    wait(2s)
     expect Peers.orders.size == min(slots, 20)
     _ = tasks.all(
       () => with_change_under_way(is_withdrawal, () => {

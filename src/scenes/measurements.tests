@@ -5,7 +5,7 @@ import server/test_db
 import /src/main {
   key_numbers, keys_for, restart_after, tries_of, wait_out_the_delays, with_server,
 }
-import ./helpers/archives { add_and_tighten, give_up_on_poem, requeue_poem }
+import ./helpers/archives { borderline, give_up_on_poem, requeue_poem, start_archive, tighten }
 import ./helpers/requests {
   add_items, admin, come_to_be, enter_spec, find, item, lines_of, listed, reading, references,
   verdicts,
@@ -58,8 +58,9 @@ test "a reading that the meter says is another program's is a failure" {
       Peers.answer(name, reading("-22.6", "-3").trim_suffix("}") + ",{more}}")
     }
 
-    _ = enter_spec("-23", name: "R 128")
-    add_and_tighten(["a", "b", "c", "d"])
+    start_archive(borderline(["a", "b", "c", "d"]))
+    tighten(requeues: 4)
+    wait(2s)
     expect lines_of(find("spec_id = 2"), ["verdict", "reading.loudness"])
       == ["compliant -22.60", "failed -22.45", "compliant -22.60", "failed -22.45"]
 
@@ -114,8 +115,9 @@ fn check_label(label: Label, other: Str) {
   with_server(() => {
     extra = "\"error\":{json.quote(other)},"
     Peers.answer("1e2", "\{{label.fields(other)}{extra}{reading("-22.6", "-3")[1..]}")
-    _ = enter_spec("-23")
-    add_and_tighten(["1e2"])
+    start_archive(borderline(["1e2"]))
+    tighten(requeues: 1)
+    wait(2s)
     is_taken = label.is_taken or label == :other and other == "1e2"
     expect lines_of(find(""), ["verdict", "reading.loudness"])
       == [if is_taken { "compliant -22.60" } else { "failed -22.45" }]

@@ -4,7 +4,7 @@ import server/db { Db }
 import server/scenarios { Peers, kill, start, wait }
 import server/test_db
 import /src/main { key_numbers, key_of, keys_for, restart_after, tries_of, with_server }
-import ./helpers/archives { add_and_tighten, usual_start }
+import ./helpers/archives { add_programs, borderline, requeue_a, tighten }
 import ./helpers/requests {
   add_items, admin, come_to_be, enter_spec, find, item, lines_of, reading, verdicts,
 }
@@ -17,7 +17,7 @@ test "one bad answer costs one try, though the meter repeats its answer to a key
   with_server(() => {
     Peers.repeats = true
     Peers.answer("a", `{"error":"busy"}`, status: each(500, 200))
-    usual_start()
+    requeue_a()
     expect come_to_be("failed", `reference = "a"`)
     Peers.answer("a", reading("-22.6", "-3"))
     wait(1m)
@@ -28,7 +28,7 @@ test "one bad answer costs one try, though the meter repeats its answer to a key
 
 test "a try that gets no answer keeps its key, and one that gets a 500 doesn't" {
   with_server(meter_timeout: 10s, () => {
-    usual_start()
+    requeue_a()
     expect come_to_be("failed", `reference = "a"`)
     Peers.answer("a", "", status: 500)
     restart_after(1m)
@@ -43,7 +43,7 @@ test "a try that gets no answer keeps its key, and one that gets a 500 doesn't" 
 test "six bad answers are to six keys, and a retry has a seventh" {
   with_server(() => {
     Peers.answer("a", "", status: 500)
-    usual_start()
+    requeue_a()
     wait(2s)
     for delay in [1m, 4m, 16m, 64m, 256m] {
       restart_after(delay)
@@ -59,7 +59,7 @@ test "six bad answers are to six keys, and a retry has a seventh" {
 
 test "six tries with no answer are to one key, and a retry has another" {
   with_server(meter_timeout: 5s, () => {
-    usual_start()
+    requeue_a()
     for _ in 0..5 {
       wait(7s)
       restart_after(5h)
@@ -206,9 +206,14 @@ test "a program that's added after a restore doesn't get the reading of one that
     Peers.answer("b", reading("-22.4", "-3"))
     _ = enter_spec("-23", name: "R 128")
     back_up()
-    add_and_tighten(lost)
+    add_programs(borderline(lost))
+    tighten(requeues: lost.size)
+    wait(2s)
+
     restore()
-    add_and_tighten(added)
+    add_programs(borderline(added))
+    tighten(requeues: added.size)
+    wait(2s)
     expect lines_of(find(""), ["reference", "verdict", "reading.loudness"]) == expected
     expect not keys_for("b").any(key => keys_for("a").has(key))
   })

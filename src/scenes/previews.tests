@@ -2,7 +2,7 @@
 import tasks
 import server/scenarios { Peers, wait }
 import /src/main { with_server }
-import ./helpers/archives { enter_typo, tighten }
+import ./helpers/archives { enter_typo, requeue_a }
 import ./helpers/requests {
   add_account, admin, counts_under, listed, preview_spec, saved_rows, spec_body,
 }
@@ -11,7 +11,7 @@ with main
 
 test "a preview changes nothing, and gives the numbers that entering the spec then does" {
   with_server(() => {
-    tighten()
+    requeue_a()
     wait(2s)
     before = saved_rows()
     previewed = preview_spec("-32", "0.5")
@@ -55,7 +55,7 @@ test "a preview is for engineers, and refuses what entering a spec does" {
 
 test "a preview that races a change sees the archive before it or after it" {
   with_server(() => {
-    tighten()
+    requeue_a()
     replies = simulate(only: [], () => tasks.map_index(2, at => {
       if at == 0 { enter_typo() } else { preview_spec("-32", "0.5") }
     }))

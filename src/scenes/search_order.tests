@@ -4,7 +4,9 @@ import tasks
 import server/scenarios { Peers, wait }
 import /src/main { restart_after, wait_out_the_delays, with_server }
 import /src/model { Sound, in_units }
-import ./helpers/archives { add_abc, enter_typo, make_typo, tighten, with_given_up }
+import ./helpers/archives {
+  enter_typo, make_typo, requeue_a, start_archive, tighten, with_given_up,
+}
 import ./helpers/locks { enter_spec_slowly }
 import ./helpers/requests {
   add_items, come_to_be, enter_spec, find, item, lines_of, listed, next_of, reading, rulings_on,
@@ -20,7 +22,7 @@ const fields: List<Text> = [
 
 test "a place in a report that no page gave is refused" {
   with_server(() => {
-    add_abc()
+    start_archive([("a", "-23"), ("b", "-23"), ("c", "-22.2")])
     rest = find("", "&limit=1").text_at("next").trim_prefix("1.")
     after = each<Text>(rest, "2.{rest}", "x.{rest}", "1", "1.", "1.x")
     expect find("", "&after={after}").status() == 400
@@ -31,11 +33,11 @@ test "a place in a report that no page gave is refused" {
 
 test "a report stays under the spec of its first page, and a new search has the new one" {
   with_server(() => {
-    add_abc()
+    start_archive([("a", "-23"), ("b", "-23"), ("c", "-22.2")])
     filter = `verdict = "compliant"`
     first = find(filter, "&limit=2")
     expect rulings_on(first) == ["a 1 compliant", "b 1 compliant"]
-    _ = enter_spec("-23", "0.5")
+    tighten(requeues: 1)
     restart_after(0s)  // Any copy of the server may be asked for the next page.
     second = find(filter, "&limit=2&after={first.text_at("next")}")
     expect rulings_on(second) == ["c 1 compliant"] and next_of(second) is none
@@ -45,11 +47,11 @@ test "a report stays under the spec of its first page, and a new search has the 
 
 test "a program that a new spec has measured again keeps its place in a report" {
   with_server(() => {
-    add_abc()
+    start_archive([("a", "-23"), ("b", "-23"), ("c", "-22.2")])
     first = find("", "&sort=-loudness&limit=2")
     expect listed(first, "reference") == "c b"
     Peers.answer("c", reading("-23.9"))
-    _ = enter_spec("-23", "0.5")
+    tighten(requeues: 1)
     expect come_to_be("compliant compliant noncompliant")
     second = find("", "&sort=-loudness&after={first.text_at("next")}")
     expect listed(second, "reference") == "a"
@@ -73,14 +75,13 @@ test "a page that's read as a spec is entered repeats nothing either" {
 
 test "a report that names its spec sorts a program by the reading that it had" {
   with_server(() => {
-    _ = enter_spec("-23", name: "R 128")
-    _ = add_items([item("a", "-23.56", "-3"), item("c", "-23.52", "-3"), item("d", "-23", "-3")])
+    start_archive([("a", "-23.56"), ("c", "-23.52"), ("d", "-23")])
     filter = each("spec_id = 1", `spec_name = "R 128"`, "spec_id <= 1")
     first = find(filter, "&sort=loudness&limit=1")
     expect listed(first, "reference") == "a"
     Peers.answer("a", reading("-23.46", "-3"))
     Peers.answer("c", reading("-23.6", "-3"))
-    _ = enter_spec("-23", "0.5", name: "Tighter")
+    tighten(requeues: 2)
     expect come_to_be("compliant noncompliant compliant")
     rest = find(filter, "&sort=loudness&limit=10&after={first.text_at("next")}")
     expect lines_of(rest, ["reference", "reading.loudness"]) == ["c -23.60", "d -23.00"]
@@ -91,10 +92,8 @@ test "a report that names its spec sorts a program by the reading that it had" {
 test "it sorts a requeued program as given up, under just the specs that had given it up" {
   with_server(() => {
     for name in ["a", "b"] { Peers.answer(name, "", status: 404) }
-    _ = enter_spec("-23", name: "R 128")
-    levels = [("a", "-22.45"), ("b", "-22.45"), ("d", "-23"), ("e", "-30")]
-    _ = add_items(levels.map(((name, level)) => item(name, level, "-3")))
-    _ = enter_spec("-23", "0.5", name: "Tighter")
+    start_archive([("a", "-22.45"), ("b", "-22.45"), ("d", "-23"), ("e", "-30")])
+    tighten(requeues: 2)
     wait_out_the_delays()
     expect come_to_be("given_up given_up compliant noncompliant")
     (filter, limit, expected) = each<(Str, Int, List<Text>)>(
@@ -183,7 +182,7 @@ test "that holds for a sort by any field, even if what was cancelled is then mea
   set_time_limit(5m)
   sort = "&sort={each("", "-")}{each(fields)}"
   with_server(() => {
-    tighten()
+    requeue_a()
     Peers.answer("b", reading("-24"), delay: 10s)
     _ = enter_typo()
     whole = listed(find("", sort), "id")

@@ -1,7 +1,9 @@
 // What a search finds, and which specs it answers for.
 import server/scenarios { anonymous }
 import /src/main { with_server }
-import ./helpers/archives { add_abc, enter_and_withdraw_house, make_typo, usual_start, write_off_a }
+import ./helpers/archives {
+  enter_and_withdraw_house, make_typo, start_archive, tighten, write_off_a,
+}
 import ./helpers/requests {
   add_account, add_items, enter_spec, find, item, listed, next_of, references, rulings_on, verdicts,
   withdraw,
@@ -69,7 +71,8 @@ test "a search that can't be meant is refused, and not answered with nothing" {
 
 test "a search is refused if it names a spec that isn't there, or a name that's shared" {
   with_server(() => {
-    usual_start()
+    start_archive([("a", "-22.45"), ("b", "-23"), ("c", "-30")])
+    tighten(requeues: 1, name: "R 128")
     (filter, told) = each(
       (`spec_name = "R 128"`, `"R 128" is the name of specs 1, 2`),
       (`spec_name = "R128"`, `No spec has the name "R128"`),
@@ -87,7 +90,8 @@ test "a search is refused if it names a spec that isn't there, or a name that's 
 
 test "other comparisons may match any number of specs" {
   with_server(() => {
-    usual_start()
+    start_archive([("a", "-22.45"), ("b", "-23"), ("c", "-30")])
+    tighten(requeues: 1, name: "R 128")
     expect find("spec_id in (1, 2)").int_at("items.size") == 6
     expect find(`spec_name contains "R"`).int_at("items.size") == 6
     expect find("spec_id >= 9").int_at("items.size") == 0
@@ -97,11 +101,11 @@ test "other comparisons may match any number of specs" {
 
 test "a name that's used again doesn't stop a report or change its spec" {
   with_server(() => {
-    add_abc()
+    start_archive([("a", "-23"), ("b", "-23"), ("c", "-22.2")])
     filter = `spec_name = "R 128"`
     first = find(filter, "&limit=2")
     expect rulings_on(first) == ["a 1 compliant", "b 1 compliant"]
-    _ = enter_spec("-23", "0.5", name: "R 128")
+    tighten(requeues: 1, name: "R 128")
     second = find(filter, "&limit=2&after={first.text_at("next")}")
     expect rulings_on(second) == ["c 1 compliant"] and next_of(second) is none
     again = find(filter, "&limit=2")

@@ -1,7 +1,7 @@
 // No route ignores a query parameter or a body.
 import server/scenarios { Reply, anonymous }
 import /src/main { with_server }
-import ./helpers/archives { lose_recordings, usual_start, with_given_up }
+import ./helpers/archives { lose_recordings, requeue_a, with_given_up }
 import ./helpers/requests {
   add_account, admin, both_lists, enter_spec, listed, saved_rows, valid_body, with_token,
 }
@@ -12,7 +12,7 @@ with main
 
 test "a parameter that a route doesn't take is refused by name, but not to a stranger" {
   with_server(() => {
-    usual_start()
+    requeue_a()
     (method, path, name, value) = each(
       ("GET", "/items", "verdict", "failed"),
       ("GET", "/given-up", "filter", "x"),

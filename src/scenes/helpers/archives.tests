@@ -1,6 +1,6 @@
 // The archives that scenes start from.
 import sql
-import server/scenarios { Peers, Reply, wait }
+import server/scenarios { Peers, Reply }
 import /src/main { wait_out_the_delays, with_server }
 import ./requests { add_items, come_to_be, enter_spec, fields_of, item, withdraw, write_off }
 
@@ -24,49 +24,51 @@ pub fn give_up_on_poem() {
 
 // ## "R 128", and then a tighter spec
 
-// Two specs that share a name, of which the second requeues only item a.
-pub fn usual_start() {
+// Enters "R 128", which is -23 ± 1, as spec 1, and adds these programs.
+pub fn start_archive(levels: [(Text, Text)]) {
   _ = enter_spec("-23", name: "R 128")
-  _ = add_items([item("a", "-22.45", "-3"), item("b", "-23", "-3"), item("c", "-30", "-3")])
-  expect enter_spec("-23", "0.5", name: "R 128").int_at("requeued") == 1
+  add_programs(levels)
 }
 
-// A tolerance of 0.5 would requeue only c.
-pub fn add_abc() {
-  _ = enter_spec("-23", name: "R 128")
-  _ = add_items([item("a", "-23", "-3"), item("b", "-23", "-3"), item("c", "-22.2", "-3")])
+// Each is a reference and a loudness. They all have a true peak of -3.
+pub fn add_programs(levels: [(Text, Text)]) {
+  _ = add_items(levels.map(((reference, loudness)) => item(reference, loudness, "-3")))
 }
 
-// Adds these programs under a tolerance of 1, and has them measured.
-pub fn add_and_tighten(names: [Text]) {
-  _ = add_items(names.map(name => item(name, "-22.45", "-3")))
-  expect enter_spec("-23", "0.5", name: "Tighter").int_at("requeued") == names.size
-  wait(2s)
+// Gives each of these programs a loudness that `tighten` requeues.
+pub fn borderline(names: [Text]) -> List<(Text, Text)> {
+  names.map(name => (copy name, Text("-22.45")))
 }
 
-// Spec 2 requeues only item a, and the meter holds that call.
-pub fn tighten() {
-  _ = enter_spec("-23", name: "R 128")
-  levels = [("a", "-22.45"), ("b", "-23"), ("c", "-30"), ("d", "-32")]
-  _ = add_items(levels.map(((name, level)) => item(name, level, "-3")))
-  expect enter_spec("-23", "0.5", name: "Tighter").int_at("requeued") == 1
+// Enters -23 ± 0.5, and checks how many programs that requeues.
+pub fn tighten(requeues: Int, name: Str = "Tighter") {
+  expect enter_spec("-23", "0.5", name: name).int_at("requeued") == requeues
 }
 
-// It requeues a, b and d.
+// The usual archive. Spec 2 requeues only a.
+pub fn requeue_a() {
+  start_archive([("a", "-22.45"), ("b", "-23"), ("c", "-30"), ("d", "-32")])
+  tighten(requeues: 1)
+}
+
+// ## A mistaken spec
+
+// In the usual archive, this requeues a, b and d.
 pub fn enter_typo() -> Reply { enter_spec("-32", "0.5") }
 
+// The usual archive, with the typo as spec 3.
 pub fn make_typo() {
-  tighten()
+  requeue_a()
   expect enter_typo().int_at("requeued") == 3
 }
+
+// ## Lost recordings
 
 // Spec 2 requeues a, b and c, which are all given up. It leaves d compliant.
 pub fn lose_recordings() {
   for name in ["a", "b", "c"] { Peers.answer(name, "", status: 404) }
-  _ = enter_spec("-23", name: "R 128")
-  levels = [("a", "-22.45"), ("b", "-22.45"), ("c", "-22.45"), ("d", "-23")]
-  _ = add_items(levels.map(((name, level)) => item(name, level, "-3")))
-  expect enter_spec("-23", "0.5", name: "Tighter").int_at("requeued") == 3
+  start_archive([("a", "-22.45"), ("b", "-22.45"), ("c", "-22.45"), ("d", "-23")])
+  tighten(requeues: 3)
   wait_out_the_delays()
   expect come_to_be("given_up given_up given_up compliant")
 }
