@@ -91,10 +91,17 @@ pub fn with_server(
   )
 }
 
-// The server starts on a database that has these rows, and has had this many migrations. The first
-// release had 9.
-pub fn with_upgrade(stored: Sql, migrated: Int = 9, scene: fn()) {
-  earlier = database.Migrations.steps[..migrated]
+// Earlier builds, each named for what it lacked, with how many of the migrations it had.
+pub table Build              | migrations: Int {
+  before_row_rules           | 9
+  before_answers_ended_keys  | 23
+  before_withdrawals         | 27
+  before_keys_had_references | 39
+}
+
+// The server starts on a database where that build has left these rows.
+pub fn with_upgrade(build: Build, stored: Sql, scene: fn()) {
+  earlier = database.Migrations.steps[..build.migrations]
   settings: [Str] = ["METER_URL={peer_address("meter")}", "METER_TOKEN=meter-token"]
   test_db.run(main, earlier, settings: settings, inserts: [stored], scene)
 }

@@ -137,7 +137,7 @@ test "the server agrees with a plain model, whatever happens in whatever order" 
 }
 
 // Drawn actions seldom withdraw an entry that restores one which restores another.
-test "it agrees when a spec is restored twice, whatever happened under the mistakes" {
+test "the model agrees when a spec is restored twice, whatever happened under the mistakes" {
   set_time_limit(5m)
   meanwhile = each<List<Action>>(
     [],
@@ -153,7 +153,7 @@ test "it agrees when a spec is restored twice, whatever happened under the mista
 }
 
 // Drawn actions seldom write off a program that's given up, and then go on to much else.
-test "it agrees on whatever follows a write-off" (actions: FewActions) {
+test "the model agrees on whatever follows a write-off" (actions: FewActions) {
   set_time_limit(5m)
   opening: List<Action> = [:outage, :write_off(0, :erased), :write_off(1, :mislaid)]
   play_all(opening + actions)
@@ -216,7 +216,7 @@ test "no spec or withdrawal moves a result in any search, and nor does what it h
 }
 
 // Drawn steps seldom give a program up twice, or cancel it under a spec that a search has taken in.
-test "that holds under the specs that a search takes in, however their measurements end" {
+test "no result moves under the specs that a search takes in, however their measurements end" {
   set_time_limit(5m)
   earlier = each<List<Action>>([], [:outage, :enter(:house)], [:measure([Sound.loud; 4])])
   ending = each<Recheck>(:withdraw, :outage, :measure([Sound.soft, none, Sound.loud, none]))

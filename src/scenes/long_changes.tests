@@ -5,7 +5,9 @@ import /src/main { with_server }
 import ./helpers/archives {
   borderline, make_typo, requeue_a, requeue_poem, start_archive, tighten, with_given_up,
 }
-import ./helpers/locks { enter_spec_slowly, with_archive_locked, with_change_under_way }
+import ./helpers/locks {
+  enter_spec_while_searches_wait, while_real_change_is_stalled, while_writes_wait,
+}
 import ./helpers/requests {
   add_account, add_items, admin, both_lists, come_to_be, enter_spec, fields_of, item, preview_spec,
   reading, valid_body, verdicts, withdraw, write_off,
@@ -20,10 +22,10 @@ test "a change doesn't get the archive until the one before it has ended" {
   with_server(() => {
     began = Clock.now()
     _ = tasks.all(
-      () => with_archive_locked(() => wait(5s)),
+      () => while_writes_wait(() => wait(5s)),
       () => {
         wait(1s)
-        with_archive_locked(() => { expect Clock.now() >= began + 5s })
+        while_writes_wait(() => { expect Clock.now() >= began + 5s })
       },
     )
   })
@@ -33,7 +35,7 @@ test "an import waits for a change that takes as long as a million items do" {
   with_server(() => {
     _ = enter_spec("-23")
     _ = tasks.all(
-      () => with_archive_locked(() => wait(36s)),
+      () => while_writes_wait(() => wait(36s)),
       () => {
         wait(1s)
         expect add_items([item("news", "-23")]).status() == 201
@@ -49,7 +51,7 @@ test "a withdrawal waits for a long change" {
     make_typo()
     began = Clock.now()
     _ = tasks.all(
-      () => with_archive_locked(() => wait(36s)),
+      () => while_writes_wait(() => wait(36s)),
       () => {
         wait(1s)
         expect withdraw(3).int_at("cancelled") == 2 and Clock.now() >= began + 36s
@@ -61,7 +63,7 @@ test "a withdrawal waits for a long change" {
 test "a write-off waits for a change, and then finds that its program has been requeued" {
   with_given_up(() => {
     _ = tasks.all(
-      () => enter_spec_slowly(),
+      () => enter_spec_while_searches_wait(),
       () => {
         wait(1s)
         expect write_off(2).status() == 404
@@ -79,7 +81,7 @@ test "every write outlasts the longest change, even when waiting writes have all
     (method, route) = each(scenarios.served_routes().filter(served => served.0 != "GET"))
     patient = admin().with_timeout(1h)
     _ = tasks.all(
-      () => with_archive_locked(() => {
+      () => while_writes_wait(() => {
         wait(29m)
         expect verdicts() == "given_up given_up given_up"
       }),
@@ -108,7 +110,7 @@ test "while a long change has the archive locked, searches go on and answers kee
     Peers.answer("poem", reading("-24.5"), delay: 3s)
     requeue_poem()
     wait(2s)
-    with_archive_locked(() => {
+    while_writes_wait(() => {
       wait(45s)
       expect verdicts() == "pending"
     })
@@ -117,10 +119,10 @@ test "while a long change has the archive locked, searches go on and answers kee
   })
 }
 
-test "a preview needs no turn at the archive" {
+test "a preview is answered while the archive is locked" {
   with_server(() => {
     requeue_a()
-    with_archive_locked(() => { expect preview_spec("-32", "0.5").int_at("requeued") == 3 })
+    while_writes_wait(() => { expect preview_spec("-32", "0.5").int_at("requeued") == 3 })
   })
 }
 
@@ -141,7 +143,7 @@ fn with_busy_server(
     wait(2s)
     expect Peers.orders.size == min(slots, 20)
     _ = tasks.all(
-      () => with_change_under_way(is_withdrawal, () => {
+      () => while_real_change_is_stalled(is_withdrawal, () => {
         wait(3s)
         check(eve)
       }),
@@ -161,7 +163,7 @@ fn check_preview_of_tighter(client: TestClient) {
     == "0 0 0 20"
 }
 
-test "nor does it wait behind the measurements and imports that are waiting for a change" {
+test "a preview doesn't wait behind the measurements and imports that are waiting for a change" {
   with_busy_server(each(16, 4), 9, each(false, true), eve => check_preview_of_tighter(eve))
 }
 

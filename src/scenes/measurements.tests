@@ -131,7 +131,7 @@ test "a reading is saved just if it names its own program or none, whatever else
   check_label(each(Label.all), other)
 }
 
-test "the delays grow, and the sixth failure is the last" {
+test "the delays between tries grow, and the sixth failure is the last" {
   with_server(() => {
     Peers.answer("poem", "", status: 500)
     requeue_poem()

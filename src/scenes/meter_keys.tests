@@ -40,7 +40,7 @@ test "a try that gets no answer keeps its key, and one that gets a 500 doesn't" 
   })
 }
 
-test "six bad answers are to six keys, and a retry has a seventh" {
+test "six tries that get bad answers use six keys, and a retry uses a seventh" {
   with_server(() => {
     Peers.answer("a", "", status: 500)
     requeue_a()
@@ -57,7 +57,7 @@ test "six bad answers are to six keys, and a retry has a seventh" {
   })
 }
 
-test "six tries with no answer are to one key, and a retry has another" {
+test "six tries that get no answer use one key, and a retry uses another" {
   with_server(meter_timeout: 5s, () => {
     requeue_a()
     for _ in 0..5 {

@@ -7,7 +7,7 @@ import /src/model { Sound, in_units }
 import ./helpers/archives {
   enter_typo, make_typo, requeue_a, start_archive, tighten, with_given_up,
 }
-import ./helpers/locks { enter_spec_slowly }
+import ./helpers/locks { enter_spec_while_searches_wait }
 import ./helpers/requests {
   add_items, come_to_be, enter_spec, find, item, lines_of, listed, next_of, reading, rulings_on,
   withdraw,
@@ -58,12 +58,12 @@ test "a program that a new spec has measured again keeps its place in a report" 
   })
 }
 
-test "a page that's read as a spec is entered repeats nothing either" {
+test "a page that's read just as a spec is entered repeats no program" {
   with_given_up(() => {
     first = find("", "&sort=verdict&limit=2")
     expect listed(first, "reference") == "p1 p2"
     _ = tasks.all(
-      () => enter_spec_slowly(),
+      () => enter_spec_while_searches_wait(),
       () => {
         wait(1s)
         second = find("", "&sort=verdict&after={first.text_at("next")}")
@@ -89,7 +89,7 @@ test "a report that names its spec sorts a program by the reading that it had" {
   })
 }
 
-test "it sorts a requeued program as given up, under just the specs that had given it up" {
+test "a report sorts a requeued program as given up, under just the specs that had given it up" {
   with_server(() => {
     for name in ["a", "b"] { Peers.answer(name, "", status: 404) }
     start_archive([("a", "-22.45"), ("b", "-22.45"), ("d", "-23"), ("e", "-30")])
@@ -156,7 +156,7 @@ test "whatever specs are entered, a report has each program once, under one spec
   check_report("", "{if is_descending { "-" } else { "" }}{fields[field]}", between_pages)
 }
 
-test "that holds for a sort by any field, when every program that's measured again changes" {
+test "a report sorted by any field keeps its order, though every program that's measured changes" {
   set_time_limit(5m)
   first = Interruption { target: -30, sound: :near_edge }
   second = Interruption { target: -23, sound: :faint }
@@ -178,7 +178,7 @@ test "a report keeps its spec and its order across a withdrawal, whether or not 
   })
 }
 
-test "that holds for a sort by any field, even if what was cancelled is then measured" {
+test "a report sorted by any field keeps its order, even if what was cancelled is then measured" {
   set_time_limit(5m)
   sort = "&sort={each("", "-")}{each(fields)}"
   with_server(() => {

@@ -88,7 +88,7 @@ test "a search is refused if it names a spec that isn't there, or a name that's 
   })
 }
 
-test "other comparisons may match any number of specs" {
+test "a search may match any number of specs by a list, a range or part of a name" {
   with_server(() => {
     start_archive([("a", "-22.45"), ("b", "-23"), ("c", "-30")])
     tighten(requeues: 1, name: "R 128")
@@ -99,7 +99,7 @@ test "other comparisons may match any number of specs" {
   })
 }
 
-test "a name that's used again doesn't stop a report or change its spec" {
+test "a spec's name that's used again doesn't stop a report or change its spec" {
   with_server(() => {
     start_archive([("a", "-23"), ("b", "-23"), ("c", "-22.2")])
     filter = `spec_name = "R 128"`
@@ -176,7 +176,7 @@ test "a search that mentions a spec answers for that one on every page, or is re
 
 // ## Specs that were withdrawn or restored
 
-test "a mistake doesn't spoil a name, and can still be searched by its id" {
+test "a withdrawn spec frees its name, and can still be searched by its id" {
   with_server(() => {
     make_typo()
     _ = withdraw(3)
@@ -214,7 +214,7 @@ test "a spec whose id is compared isn't left out for its name, and the name is s
   })
 }
 
-test "only =, != and in bring a spec back, and only the one whose id they give" {
+test "only =, != and in bring a restored spec back into a search, and only by its own id" {
   with_server(() => {
     make_typo()
     _ = withdraw(3)

@@ -29,7 +29,7 @@ test "a parameter that a route doesn't take is refused by name, but not to a str
   })
 }
 
-test "each list still takes a limit, and a place to go on from" {
+test "each list takes a limit, and a place to go on from" {
   with_given_up(() => {
     _ = enter_spec("-24")
     (path, expected) = each(("/items", "2"), ("/given-up", "2"), ("/specs", "1"))
@@ -39,7 +39,7 @@ test "each list still takes a limit, and a place to go on from" {
   })
 }
 
-test "a repeat of a write is refused too, if it has gained a parameter" {
+test "a repeat of a write is refused if it has gained a parameter" {
   with_server(() => {
     client = admin().with_header("idempotency-key", "k")
     expect client.post("/specs", valid_body("/specs")).status() == 201
@@ -72,7 +72,7 @@ test "no route ignores a parameter that another takes, or one that's given twice
 
 type ParameterName = Text where it.size <= 40
 
-test "no route ignores any other parameter" (name: ParameterName) {
+test "no route ignores a parameter, whatever its name" (name: ParameterName) {
   set_time_limit(5m)
   check_not_ignored(name.percent_encode(), alongside: "")
 }
@@ -101,7 +101,7 @@ test "a retry or a withdrawal with a body is refused, after its caller and befor
   })
 }
 
-test "so is a search or a new token, but not the health check" {
+test "a search or a new token is refused if it has a body, but the health check isn't" {
   with_server(() => {
     sam = add_account("sam", "staff")
     expect refuses_body(admin().post("/accounts/2/token", `{"expires": "1h"}`))
@@ -141,7 +141,7 @@ test "no route ignores a body" (body: List<u8>) {
   if not body.is_empty() and body != `{}`.bytes { check_body_not_ignored(body) }
 }
 
-test "that holds for one that's nearly empty, or too large for most routes" {
+test "no route ignores a body that's nearly empty, or too large for most routes" {
   check_body_not_ignored(each<Text>(" ", `{ }`, "\{}\n", `{}{}`, "[]", "null", "x".repeat(70_000)))
 }
 

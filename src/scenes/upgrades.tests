@@ -14,7 +14,7 @@ test "an upgrade ends a token that an older build gave the first admin, and no o
     insert into account (name, role, token_hash) values ('ann', 'admin', sha256(repeat('2', 32)::bytea))
     """
 
-  with_upgrade(stored, () => {
+  with_upgrade(:before_row_rules, stored, () => {
     expect with_token("admin", first).get("/specs").status() == 401
     expect with_token("ann", second).get("/specs").status() == 200
   })
@@ -32,7 +32,7 @@ test "an upgrade reopens what an older build left given up, though it was queued
       (2, 1, 'given_up', true), (2, 2, 'given_up', false)
     """
 
-  with_upgrade(stale, () => {
+  with_upgrade(:before_row_rules, stale, () => {
     expect verdicts("spec_id >= 1") == "pending pending given_up given_up"
   })
 }
@@ -60,7 +60,7 @@ test "an upgrade ends the keys that an older build recorded as answered, and no 
     from added
     """
 
-  with_upgrade(stored, migrated: 23, () => {
+  with_upgrade(:before_answers_ended_keys, stored, () => {
     expect test_db.rows("select id from item where times_queued = 2 and id <= 4").size == 4
     expect test_db.rows("select id from item where times_queued = 1 and id > 4").size == 3
   })
@@ -82,7 +82,7 @@ test "an upgrade marks what an older build gave up and queued again, and nothing
     from added, spec, lateral (select spec.id = 3 or spec.id = 2 and added.id < 4 as waits) queued
     """
 
-  with_upgrade(stored, migrated: 27, () => {
+  with_upgrade(:before_withdrawals, stored, () => {
     expect test_db.rows("select id from item where was_given_up order by id") == [["2"], ["3"]]
   })
 }
@@ -114,7 +114,7 @@ test "an upgrade keeps an older build's key just for as long as a try with it is
     "51f5ce362b6f58ed6276bab268c9bc68",
   )
 
-  with_upgrade(stored, migrated: 39, () => {
+  with_upgrade(:before_keys_had_references, stored, () => {
     wait(2s)
     for name in ["a", "b", "c"] { Peers.answer(name, "", status: 500) }
     for _ in 0..2 {
@@ -146,7 +146,7 @@ test "an upgrade works out which specs had given up on what an older build reque
     from generate_series(2, 5) n
     """
 
-  with_upgrade(stored, migrated: 39, () => {
+  with_upgrade(:before_keys_had_references, stored, () => {
     expect test_db.rows("select coalesce(reopened_by, 0) from ruling order by spec_id")
       == [["0"], ["0"], ["5"], ["5"], ["0"]]
   })

@@ -32,7 +32,7 @@ test "a withdrawal restores the last spec, and cancels what only the mistake wan
   })
 }
 
-test "what was measured, added or failed under the mistake stays so" {
+test "a withdrawal keeps what was measured, added or failed under the withdrawn spec" {
   with_server(() => {
     Peers.answer("b", reading("-22.2", "-3"))
     Peers.answer("d", "", status: 500)
@@ -79,7 +79,7 @@ test "an answer to a cancelled measurement is ignored, good or bad" {
   })
 }
 
-test "it's ignored even if the item has been queued again, and the next try has a new key" {
+test "a cancelled measurement's answer is ignored once its item is queued again, with a new key" {
   with_server(() => {
     Peers.answer("b", reading("-24", "-3"), status: each(200, 500), delay: 10s)
     make_typo()

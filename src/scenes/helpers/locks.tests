@@ -12,8 +12,9 @@ import ./requests { enter_spec, withdraw }
 
 with main
 
-// Stands in for a change of spec that lasts as long as `meanwhile` does.
-pub fn with_archive_locked(meanwhile: fn()) {
+// Takes the lock that a change of spec does, for as long as `meanwhile` runs, and changes nothing.
+// Searches go on.
+pub fn while_writes_wait(meanwhile: fn()) {
   var connection = test_db.of_scene()
   connection.idle_transaction_timeout = 1h
   with db.Pool = db.new_pool(), Db = connection {
@@ -25,8 +26,9 @@ pub fn with_archive_locked(meanwhile: fn()) {
   }
 }
 
-// Sends a change or a withdrawal, which locks the archive but can't end before `meanwhile` has.
-pub fn with_change_under_way(is_withdrawal: Bool, meanwhile: concurrent fn()) {
+// Sends the server a change, or a withdrawal of spec 2. That takes one of the server's own
+// connections and locks the archive, but can't end before `meanwhile` has. Searches go on.
+pub fn while_real_change_is_stalled(is_withdrawal: Bool, meanwhile: concurrent fn()) {
   var connection = test_db.of_scene()
   connection.idle_transaction_timeout = 1h
   with db.Pool = db.new_pool(), Db = connection {
@@ -46,8 +48,9 @@ pub fn with_change_under_way(is_withdrawal: Bool, meanwhile: concurrent fn()) {
   }
 }
 
-// Enters a spec that requeues all that `with_given_up` has, and holds up searches until it's saved.
-pub fn enter_spec_slowly() {
+// Takes two seconds to enter a spec that requeues all that `with_given_up` has. Unlike a real
+// change, it holds up searches too, so that one can begin before the change and end after it.
+pub fn enter_spec_while_searches_wait() {
   with db.Pool = db.new_pool(), Db = test_db.of_scene() {
     db.transaction_no_retry(tx => {
       changeover.lock_archive(edit tx)
