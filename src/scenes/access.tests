@@ -1,4 +1,5 @@
 // Accounts, their tokens, and what each caller may do.
+import json
 import server/access_test { Customer }
 import server/db { Db }
 import server/request_search
@@ -31,6 +32,27 @@ test "the first admin's token is the setting, so no request can replace it" {
     refused = admin().post("/accounts/1/token", "")
     expect refused.status() == 409 and refused.contains("ADMIN_TOKEN")
     expect admin().get("/specs").status() == 200
+  })
+}
+
+test "two accounts may share a name and keep their own tokens, and nobody can list them" {
+  with_server(() => {
+    for id in [2, 3] {
+      expect admin().post("/accounts", `{"name":"ann","role":"staff"}`).int_at("id") == id
+    }
+
+    tokens = [2, 3, 2].map(id => admin().post("/accounts/{id}/token", "").text_at("token"))
+    expect tokens.map(token => with_token("ann", token).get("/specs").status()) == [401, 200, 200]
+    expect admin().get("/accounts").status() == 405
+  })
+}
+
+test "an account's name has up to 100 characters" {
+  with_server(() => {
+    for (size, status) in [(101, 400), (100, 201)] {
+      body = json.object().text("name", "é".repeat(size)).text("role", "staff").finish()
+      expect admin().post("/accounts", body).status() == status
+    }
   })
 }
 

@@ -28,3 +28,19 @@ test "a batch is refused whole if it repeats a reference, or isn't an engineer's
     expect references("loudness = -23") == "news"  // An import can't correct a reading.
   })
 }
+
+test "a batch is refused whole if it has too many items, or a reference or a title that's too long" {
+  with_server(() => {
+    _ = enter_spec("-23", name: "R 128")
+    for (too_long, field) in [
+      (item("é".repeat(201), "-23", "-3"), "items[1].reference"),
+      (item("b", "-23", "-3", title: "é".repeat(501)), "items[1].title"),
+    ] {
+      refused = add_items([item("a", "-23", "-3"), too_long])
+      expect refused.status() == 400 and refused.contains(field)
+    }
+
+    expect add_items(List.filled_by(1001, at => item("p{at}", "-23", "-3"))).status() == 400
+    expect references("") == ""
+  })
+}

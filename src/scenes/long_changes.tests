@@ -10,7 +10,7 @@ import ./helpers/locks {
 }
 import ./helpers/requests {
   add_account, add_items, admin, both_lists, come_to_be, enter_spec, fields_of, item, preview_spec,
-  reading, valid_body, verdicts, withdraw, write_off,
+  reading, references, valid_body, verdicts, withdraw, write_off,
 }
 
 with main
@@ -43,6 +43,26 @@ test "an import waits for a change that takes as long as a million items do" {
     )
 
     expect verdicts() == "compliant"
+  })
+}
+
+test "an import that's waiting for a change is saved, though its token is replaced meanwhile" {
+  with_server(() => {
+    _ = enter_spec("-23", name: "R 128")
+    eve = add_account("eve", "engineer")
+    _ = tasks.all(
+      () => while_writes_wait(() => {
+        wait(2s)
+        expect admin().post("/accounts/2/token", "").status() == 201
+        expect eve.get("/items").status() == 401 and references("") == ""
+      }),
+      () => {
+        wait(1s)
+        expect add_items([item("a", "-23", "-3")], eve).status() == 201
+      },
+    )
+
+    expect references("") == "a"
   })
 }
 

@@ -3,10 +3,12 @@ import sql
 import server/db { Db }
 import server/scenarios { Peers, kill, start, wait }
 import server/test_db
-import /src/main { key_numbers, key_of, keys_for, restart_after, tries_of, with_server }
-import ./helpers/archives { add_programs, borderline, requeue_a, tighten }
+import /src/main {
+  key_numbers, key_of, keys_for, restart_after, tries_of, wait_out_the_delays, with_server,
+}
+import ./helpers/archives { add_programs, borderline, requeue_a, start_archive, tighten }
 import ./helpers/requests {
-  add_items, admin, come_to_be, enter_spec, find, item, lines_of, reading, verdicts,
+  add_items, admin, come_to_be, enter_spec, find, item, lines_of, listed, reading, verdicts,
 }
 
 with main
@@ -54,6 +56,25 @@ test "six tries that get bad answers use six keys, and a retry uses a seventh" {
     expect admin().post("/given-up/1/retry", "").int_at("retried") == 1
     wait(2s)
     expect key_numbers() == [1, 2, 3, 4, 5, 6, 7]
+  })
+}
+
+test "a 409 from the meter is a bad status and a 204 is no reading, so each ends its key" {
+  with_server(() => {
+    Peers.answer("a", "", status: 409)
+    Peers.answer("b", "", status: 204)
+    start_archive(borderline(["a", "b"]))
+    tighten(requeues: 2)
+    wait_out_the_delays()
+    expect come_to_be("given_up given_up")
+
+    for name in ["a", "b"] {
+      expect tries_of(name) == 6 and Set.of(keys_for(name)).size == 6
+    }
+
+    expect listed(find(""), "reading.loudness") == "-22.45 -22.45"
+    expect lines_of(admin().get("/given-up"), ["reference", "last_error"])
+      == ["a the meter answered 409", "b the meter's answer isn't a valid reading"]
   })
 }
 

@@ -67,6 +67,46 @@ test "a search that can't be meant is refused, and not answered with nothing" {
   })
 }
 
+test "a search can't use a column that isn't one of its fields" {
+  with_server(() => {
+    start_archive([("a", "-23")])
+    for sort in ["steady_verdict", "-steady_loudness", "first_verdict", "times_queued"] {
+      expect find("", "&sort={sort}").status() == 400
+    }
+
+    for filter in [`status = "measured"`, "write_off_reason = null"] {
+      expect find(filter).status() == 400
+    }
+  })
+}
+
+// The references that a search gives, when it's read in pages of one.
+fn one_at_a_time(sort: Str) -> Text {
+  var page = find("", "&sort={sort}&limit=1"), shown = listed(page, "reference")
+  while next_of(page) is some(after) {
+    page = find("", "&sort={sort}&limit=1&after={after}")
+    shown += " {listed(page, "reference")}"
+  }
+
+  shown
+}
+
+test "a program with no date of airing sorts after the rest, and is before no date" {
+  with_server(() => {
+    _ = enter_spec("-23", name: "R 128")
+    _ = add_items([
+      item("a", "-23", "-3", aired_on: "2020-01-02"),
+      item("b", "-23", "-3", aired_on: none),
+      item("c", "-23", "-3", aired_on: "2020-01-01"),
+      item("d", "-23", "-3", aired_on: none),
+    ])
+
+    expect one_at_a_time("aired_on") == "c a b d" and one_at_a_time("-aired_on") == "d b a c"
+    expect references("aired_on = null") == "b d" and references("aired_on < 2020-01-02") == "c"
+    expect not find(`reference = "b"`).json_at("items.0").contains("aired_on")
+  })
+}
+
 // ## Searches that name a spec
 
 test "a search is refused if it names a spec that isn't there, or a name that's shared" {
@@ -195,6 +235,24 @@ test "a withdrawn spec frees its name, and can still be searched by its id" {
     expect enter_spec("-23", "0.5").int_at("requeued") == 0
     expect listed(find(`spec_name = "House"`), "spec_id") == "5 5 5 5"
     expect listed(find(`spec_name = "House" or spec_id = 3`), "spec_id") == "3 5 3 5 3 5 3 5"
+  })
+}
+
+test "contains ignores case only in ASCII, and it and like take in withdrawn and restored specs" {
+  with_server(() => {
+    _ = enter_spec("-23", name: "R 128")
+    _ = add_items([item("a", "-23", "-3", title: "Écoute")])
+    tighten(requeues: 0)
+    expect withdraw(2).status() == 201
+
+    expect references(`title contains "ÉCOUTE"`) == "a"
+    expect references(`title contains "écoute"`) == ""
+    expect rulings_on(find(`spec_name = "R 128"`)) == ["a 3 compliant"]
+    for filter in [`spec_name contains "R 128"`, `spec_name like "R%"`] {
+      expect rulings_on(find(filter)) == ["a 1 compliant", "a 3 compliant"]
+    }
+
+    expect rulings_on(find(`spec_name contains "Tight"`)) == ["a 2 compliant"]
   })
 }
 

@@ -29,6 +29,13 @@ test "a spec's numbers are whole hundredths, in range" {
   })
 }
 
+test "a spec's name has up to 200 characters" {
+  with_server(() => {
+    expect enter_spec("-23", name: "é".repeat(201)).status() == 400
+    expect enter_spec("-23", name: "é".repeat(200)).status() == 201
+  })
+}
+
 test "staff see each spec, newest first, and how its recheck is going" {
   with_server(() => {
     requeue_poem()

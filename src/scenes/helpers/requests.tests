@@ -32,8 +32,16 @@ pub fn reading(loudness: Str, peak: Str = "-6") -> Text {
     + "\"true_peak\":{peak},\"peak_uncertainty\":0.2}"
 }
 
-pub fn item(reference: Str, loudness: Str, peak: Str = "-6", aired_on: Str = "2020-01-01") -> Text {
-  "\{\"reference\":\"{reference}\",\"title\":\"The {reference}\",\"aired_on\":\"{aired_on}\","
+pub fn item(
+  reference: Str,
+  loudness: Str,
+  peak: Str = "-6",
+  aired_on: Str? = "2020-01-01",
+  title: Str? = none,
+) -> Text {
+  shown_as = if title is some(given) { Text(given) } else { "The {reference}" }
+  aired = if aired_on is some(date) { "\"aired_on\":\"{date}\"," } else { "" }
+  "\{\"reference\":\"{reference}\",\"title\":\"{shown_as}\",{aired}"
     + "\"measured_on\":\"2021-06-01\",\"reading\":{reading(loudness, peak)}}"
 }
 
