@@ -97,6 +97,7 @@ pub table Build              | migrations: Int {
   before_answers_ended_keys  | 23
   before_withdrawals         | 27
   before_keys_had_references | 39
+  before_tidying             | 41
 }
 
 // The server starts on a database where that build has left these rows.

@@ -3,7 +3,7 @@ import sql
 import server/scenarios { Peers, wait }
 import server/test_db
 import /src/main { keys_for, restart_after, with_upgrade }
-import ./helpers/requests { verdicts, with_token }
+import ./helpers/requests { find, next_of, rulings_on, verdicts, with_token }
 
 with main
 
@@ -149,5 +149,39 @@ test "an upgrade works out which specs had given up on what an older build reque
   with_upgrade(:before_keys_had_references, stored, () => {
     expect test_db.rows("select coalesce(reopened_by, 0) from ruling order by spec_id")
       == [["0"], ["0"], ["5"], ["5"], ["0"]]
+  })
+}
+
+test "an upgrade keeps the key of an unanswered try, and the place of a search that's under way" {
+  // That build gave the first page of a search, which was a at -23.56. Then "Tighter" requeued a
+  // and c. The meter answered -23.46 for a, and nothing for c.
+  stored: Sql = """
+    update st_database set id = '00000000-0000-4000-8000-000000000000';
+    insert into spec (name, target, tolerance, peak_ceiling, requeued)
+    values ('R 128', -23, 1, -1, 0), ('Tighter', -23, 0.5, -1, 2);
+    with added as (
+      insert into item (reference, title, measured_on, loudness, loudness_uncertainty, true_peak,
+        peak_uncertainty, status, times_queued, failures, due_at, last_error)
+      values ('a', 'The a', '2027-03-01', -23.46, 0.1, -3, 0.2, 'measured', 1, 0, null, null),
+        ('c', 'The c', '2021-06-01', -23.52, 0.1, -3, 0.2, 'retrying', 1, 1, now(),
+          'no answer from the meter: no response in time'),
+        ('d', 'The d', '2021-06-01', -23, 0.1, -3, 0.2, 'measured', 0, 0, null, null))
+    insert into ruling (item_id, spec_id, verdict, was_requeued, first_verdict)
+    values (1, 1, 'compliant', false, null), (1, 2, 'compliant', true, 'pending'),
+      (2, 1, 'compliant', false, null), (2, 2, 'failed', true, 'pending'),
+      (3, 1, 'compliant', false, null), (3, 2, 'compliant', false, null);
+    insert into snapshot
+    values (2, 1, '2021-06-01', -23.56, 0.1, -3, 0.2), (2, 2, '2021-06-01', -23.52, 0.1, -3, 0.2)
+    """
+
+  // These are what it gave and sent on that database.
+  next = "1.g3x4h6u87GPB2PNGLTIzLjU2wdjzQTHB2PNBMRu95m3lAA"
+  first_key = "3eca427dd86188ed4d52aebbb14e8605"
+
+  with_upgrade(:before_tidying, stored, () => {
+    wait(2s)
+    expect keys_for("c") is [second_key] and second_key == first_key
+    rest = find("", "&sort=loudness&after={next}")
+    expect rulings_on(rest) == ["c 1 compliant", "d 1 compliant"] and next_of(rest) is none
   })
 }
