@@ -10,6 +10,7 @@ import server/http
 import server/owned
 import server/verbs { Verbs }
 import ./access { Staff }
+import ./equalities { Equality }
 import ./loudness { Level, Margin, Reading }
 import ./recheck { Spec, Verdict }
 import ./spec_mentions
@@ -42,7 +43,7 @@ fn search(_: Staff, wanted: Search, paging: owned.Wanted<200>) -> Page<Found> {
     fail error.bad_request("No field's name begins with steady_.")
   }
 
-  if has_unknown_verdict(filter) {
+  if equalities.of(filter).any(is_unknown_verdict) {
     fail error.bad_request(
       "A verdict is compliant, noncompliant, pending, failed, given_up or cancelled."
     )
@@ -77,18 +78,8 @@ fn read_page(filter: Filter, sort: [Sort], place: Place, sorted_by: SortedVerdic
 }
 
 // A misspelled verdict would match nothing, which reads as "no program is at fault".
-fn has_unknown_verdict(filter: Filter) -> Bool {
-  match filter {
-    :all_of(parts) | :any_of(parts) | :none_of(parts) => parts.any(has_unknown_verdict)
-    :compare(:field(name), :equal, :value(value)) | :compare(:value(value), :equal, :field(name)) =>
-      is_unknown_verdict(name, value)
-    :one_of(:field(name), values) => values.any(value => is_unknown_verdict(name, value))
-    else => false
-  }
-}
-
-fn is_unknown_verdict(field: filters.Name, value: filters.Value) -> Bool {
-  field.text == "verdict" and value is :text(name) and Verdict.from_name(name) is none
+fn is_unknown_verdict(equality: Equality) -> Bool {
+  equality.field == "verdict" and equality.value is :text(name) and Verdict.from_name(name) is none
 }
 
 // ## Pages

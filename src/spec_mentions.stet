@@ -5,6 +5,7 @@ import filters { Filter, Value }
 import sql { Row }
 import server/db
 import ./access
+import ./equalities
 import ./refusals
 import ./specs
 
@@ -76,24 +77,12 @@ fn Mention.matches(self, spec: Named) -> Bool {
   Filter.compare(:value(own), :equal, :value(@value)).matches(Map()) == some(true)
 }
 
-// `a != b` is read as `not a = b`.
 fn mentions_in(filter: Filter) -> List<Mention> {
-  match filter {
-    :all_of(parts) | :any_of(parts) | :none_of(parts) => parts.flat_map(mentions_in)
-    :compare(:field(name), :equal, :value(value)) | :compare(:value(value), :equal, :field(name)) =>
-      mentions_of(name, [value])
-    :one_of(:field(name), values) => mentions_of(name, values)
-    :is_null(:field(name)) => mentions_of(name, [:null])
-    else => []
-  }
-}
-
-fn mentions_of(name: filters.Name, values: [Value]) -> List<Mention> {
-  match name.text {
-    "spec_id" => values.map(value => Mention { field: :id, value })
-    "spec_name" => values.map(value => Mention { field: :name, value })
-    else => []
-  }
+  equalities.of(filter).filter_map(equality => match equality.field {
+    "spec_id" => Mention { field: :id, value: equality.value }
+    "spec_name" => Mention { field: :name, value: equality.value }
+    else => none
+  })
 }
 
 fn written(value: Value) -> Text {
