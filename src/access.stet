@@ -82,7 +82,7 @@ pub type Rulings {}
 Rulings is tables.Shared { name = "ruling" }
 pub fn rulings() -> sql.Writable<Rulings, sql.Everyone> { Rulings.rows() }
 
-// An item's reading just before a change of spec queued it. Only a search's sort reads these.
+// An item's reading just before a change of spec queued it (src/steady_order.stet).
 pub type Snapshots {}
 Snapshots is tables.Shared { name = "snapshot" }
 pub fn snapshots() -> sql.Writable<Snapshots, sql.Everyone> { Snapshots.rows() }

@@ -5,6 +5,7 @@ import ./access
 import ./loudness { Limits }
 import ./measuring
 import ./recheck { Item, Spec, Standing }
+import ./steady_order
 
 const batch_size = 5000
 
@@ -29,7 +30,7 @@ pub fn compare_archive(edit tx: Tx, before: Limits, after: Spec) -> Int {
     carried = items.map(item => item.carry_over(before, after))
     _ = tx.insert_all(access.rulings(), carried.map(each => each.ruling))
     to_queue = carried.filter(each => each.needs_queuing).map(each => each.ruling.item_id)
-    take_snapshots(edit tx, after, to_queue)
+    steady_order.take_snapshots(edit tx, after.id, to_queue)
     measuring.queue(edit tx, to_queue, after.id)
     requeued += carried.count(each => each.ruling.was_requeued)
   }
@@ -64,13 +65,3 @@ pub fn restore_archive(edit tx: Tx, restored_id: Int, entry: Spec) -> Int {
 
 // Otherwise Postgres takes the new spec to have no rulings, and each search sorts all of them.
 fn update_statistics(edit tx: Tx) { tx.execute("analyze ruling") }
-
-// A search that's under way goes on sorting these items by what they have now.
-fn take_snapshots(edit tx: Tx, spec: Spec, ids: [Int]) {
-  tx.execute("""
-    insert into {access.snapshots()} (spec_id, item_id, measured_on, loudness,
-      loudness_uncertainty, true_peak, peak_uncertainty)
-    select {spec.id}, id, measured_on, loudness, loudness_uncertainty, true_peak, peak_uncertainty
-    from {access.items()} where id = any({ids})
-    """)
-}

@@ -6,7 +6,8 @@ import server/jobs
 import server/jobs_sql
 import ./access
 import ./meter { Answer, Meter }
-import ./recheck { Item, Progress, Spec, Verdict }
+import ./recheck { Item, Progress, Spec }
+import ./steady_order
 
 // Gives each of these items a fresh set of tries, beginning now, and a new key at the meter.
 // `times_queued` is that key's number. One that was written off no longer is. `spec_id` is the spec
@@ -21,8 +22,7 @@ pub fn queue(edit tx: Tx, ids: [Int], spec_id: Int?) {
 
   // Every spec that had given up on one of them waits for it again.
   tx.execute("""
-    update {access.rulings()}
-    set reopened_by = coalesce({spec_id}, reopened_by), {new_verdict(:pending)}
+    update {access.rulings()} set {steady_order.reopened_by(spec_id)}
     where item_id = any({ids}) and verdict = 'given_up'
     """)
 }
@@ -32,14 +32,9 @@ pub fn queue(edit tx: Tx, ids: [Int], spec_id: Int?) {
 pub fn cancel(edit tx: Tx, ids: [Int], entry: Spec) {
   tx.execute("update {access.items()} set status = 'measured', due_at = null where id = any({ids})")
   tx.execute("""
-    update {access.rulings()} set cancelled_by = {entry.id}, {new_verdict(:cancelled)}
+    update {access.rulings()} set {steady_order.cancelled_by(entry.id)}
     where item_id = any({ids}) and verdict = 'pending'
     """)
-}
-
-// A search that began before a ruling's spec was entered goes on sorting it by its first verdict.
-fn new_verdict(verdict: Verdict) -> sql.Assign<access.Rulings, sql.Everyone> {
-  "verdict = {verdict}, first_verdict = coalesce(first_verdict, verdict)"
 }
 
 data Outcome { key_number: Int, answer: Answer }
@@ -115,7 +110,7 @@ fn update_open_rulings(edit tx: Tx, item: Item) {
 
   for spec in waiting {
     tx.must_change("""
-      update {access.rulings()} set {new_verdict(item.verdict(spec.limits))}
+      update {access.rulings()} set {steady_order.new_verdict(item.verdict(spec.limits))}
       where item_id = {item.id} and spec_id = {spec.id}
       """)
   }

@@ -15,6 +15,7 @@ import ./loudness { Level, Margin, Reading }
 import ./recheck { Spec, Verdict }
 import ./spec_mentions
 import ./specs
+import ./steady_order
 
 // It opens no transaction, since writes that wait for a change of spec can use all of those up.
 pub fn add_routes(edit router: http.Router<Text>) { router.read("GET /items", search) }
@@ -39,7 +40,7 @@ fn search(_: Staff, wanted: Search, paging: owned.Wanted<200>) -> Page<Found> {
   if not wanted.filter.is_blank() { filter = filters.parse(wanted.filter) }
   sort = filters.parse_sort(wanted.sort)
   paths = filter.paths() else fail error.bad_request("The filter has a name that leads nowhere.")
-  if paths.any(is_steady) or sort.any(key => is_steady(key.path)) {
+  if (paths + sort.map(key => copy key.path)).any(path => path.any(steady_order.is_reserved)) {
     fail error.bad_request("No field's name begins with steady_.")
   }
 
@@ -59,20 +60,18 @@ fn search(_: Staff, wanted: Search, paging: owned.Wanted<200>) -> Page<Found> {
   }
 
   if place.is_current() {
-    page = read_page(filter, sort, place, :latest)
+    page = read_page(filter, sort, place, has_later_spec: false)
     if place.is_current() { return page }  // Otherwise the spec changed as it was read.
   }
 
-  read_page(filter, sort, place, :before_changes)
+  read_page(filter, sort, place, has_later_spec: true)
 }
 
-fn read_page(filter: Filter, sort: [Sort], place: Place, sorted_by: SortedVerdict) -> Page<Found> {
-  query = db_query.build(
-    "items",
-    filter,
-    sort.map(held_steady),
-    _ => searchable(place.spec_id, sorted_by),
-  )
+fn read_page(filter: Filter, sort: [Sort], place: Place, has_later_spec: Bool) -> Page<Found> {
+  twins = steady_order.twins<Searchable>(has_later_spec)
+  by_twins =
+    sort.map(key => Sort { ..key, path: key.path.map(name => twins.get(name)?.name else name) })
+  query = db_query.build("items", filter, by_twins, _ => searchable(place.spec_id, twins.values()))
   page = query.page<Found>(place.page)
   Page { items: page.items, next: page.next.map(rest => "{place.spec_id}.{rest}") }
 }
@@ -104,60 +103,18 @@ fn Place.is_current(self) -> Bool { @spec_id == id_in_force() }
 // No spec has the id 0, and until there's a spec the archive is empty.
 fn id_in_force() -> Int { db.one<Spec>(specs.in_force())?.id else 0 }
 
-// A later spec can have a program measured again, which would move it among a search's pages. So
-// it's sorted by what it had before that spec queued it. Likewise, one that a later withdrawal
-// cancelled is sorted as pending, and a result under a later spec by the verdict that it began
-// with. Clients can't name these fields.
-data Steady is Row {
-  steady_measured_on: Date,
-  steady_loudness: Level,
-  steady_loudness_uncertainty: Margin,
-  steady_true_peak: Level,
-  steady_peak_uncertainty: Margin,
-  steady_verdict: Verdict,
-}
-
-// They're the same for a search that's current, and the latest has an index.
-type SortedVerdict = latest | before_changes
-
-fn is_steady(path: [Text]) -> Bool { path.any(name => name.starts_with("steady_")) }
-
-const moving_fields: List<Text> = [
-  "measured_on", "loudness", "loudness_uncertainty", "true_peak", "peak_uncertainty", "verdict",
-]
-
-fn held_steady(key: Sort) -> Sort {
-  Sort {
-    ..key,
-    path: key.path.map(name => if moving_fields.has(name) { "steady_{name}" } else { copy name }),
-  }
-}
-
 // ## The rows
 
-data Searchable is Row { found: Found, steady: Steady }
+data Searchable is Row { found: Found, twins: steady_order.Twins }
 
-// `spec_id` was in force for the first page.
-fn searchable(spec_id: Int, sorted_by: SortedVerdict) -> db_query.Table {
+fn searchable(since: Int, twins: [db_query.FieldOf<Searchable>]) -> db_query.Table {
   rows: sql.Rows<Searchable> = """
     select item.*, ruling.spec_id, spec.name as spec_name, ruling.verdict, ruling.was_requeued,
-      coalesce(was.measured_on, item.measured_on) as steady_measured_on,
-      coalesce(was.loudness, item.loudness) as steady_loudness,
-      coalesce(was.loudness_uncertainty, item.loudness_uncertainty) as steady_loudness_uncertainty,
-      coalesce(was.true_peak, item.true_peak) as steady_true_peak,
-      coalesce(was.peak_uncertainty, item.peak_uncertainty) as steady_peak_uncertainty,
-      case
-        when ruling.spec_id > {spec_id} and ruling.first_verdict is not null then ruling.first_verdict
-        when ruling.cancelled_by > {spec_id} then 'pending'
-        when ruling.reopened_by > {spec_id} then 'given_up'
-        else ruling.verdict
-      end as steady_verdict
+      {steady_order.select_twins(since)}
     from {access.rulings()}
     join {access.items()} on item.id = ruling.item_id
     join {access.specs()} on spec.id = ruling.spec_id
-    left join (
-      select distinct on (item_id) * from {access.snapshots()}
-      where spec_id > {spec_id} order by item_id, spec_id) was on was.item_id = item.id
+    left join {steady_order.snapshots_after(since)} was on was.item_id = item.id
     """
 
   db_query.table(
@@ -176,16 +133,7 @@ fn searchable(spec_id: Int, sorted_by: SortedVerdict) -> db_query.Table {
       column("spec_name", :text),
       column("verdict", :text),
       column("was_requeued", :bool),
-      column("steady_measured_on", :date),
-      column("steady_loudness", :decimal),
-      column("steady_loudness_uncertainty", :decimal),
-      column("steady_true_peak", :decimal),
-      column("steady_peak_uncertainty", :decimal),
-      match sorted_by {
-        :latest => column("verdict", :text, named: "steady_verdict")
-        :before_changes => column("steady_verdict", :text)
-      },
-    ],
+    ] + twins,
     rule: filters.everything(),
     key: ["id", "spec_id"],
   )
