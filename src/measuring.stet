@@ -6,17 +6,17 @@ import server/jobs
 import server/jobs_sql
 import ./access
 import ./meter { Answer, Meter }
+import ./meter_key
 import ./recheck { Item, Progress, Spec }
 import ./steady_order
 
-// Gives each of these items a fresh set of tries, beginning now, and a new key at the meter.
-// `times_queued` is that key's number. One that was written off no longer is. `spec_id` is the spec
-// that requeues them, or none for a retry.
+// Gives each of these items a fresh set of tries, beginning now, and a new key at the meter. One
+// that was written off no longer is. `spec_id` is the spec that requeues them, or none for a retry.
 pub fn queue(edit tx: Tx, ids: [Int], spec_id: Int?) {
   tx.execute("""
     update {access.items()}
     set status = 'queued', due_at = now(), failures = 0, last_error = null, write_off_reason = null,
-      times_queued = times_queued + 1, was_given_up = (status = 'given_up')
+      was_given_up = (status = 'given_up'), {meter_key.set_next()}
     where id = any({ids})
     """)
 
@@ -37,19 +37,16 @@ pub fn cancel(edit tx: Tx, ids: [Int], entry: Spec) {
     """)
 }
 
-data Outcome { key_number: Int, answer: Answer }
-
+// A try has three steps: `begin`, `ask` and `save`. If this server crashes before the last, the try
+// is made again, and isn't held against the item.
 pub fn run(meter: Meter) {
   jobs_sql.run_due(
     "measurements",
     () => access.items().where("due_at is not null"),
     "due_at",
-    once_per: "times_queued",
+    once_per: meter_key.number_column,
     begin,
-    job => Outcome {
-      key_number: job.value.key_number,
-      answer: meter.measure(job.value.reference, job.value.key(job.idempotency_key)),
-    },
+    job => ask(meter, job.value, job.idempotency_key),
     save,
     jobs.Options {
       max_concurrent: meter.slots,
@@ -62,11 +59,18 @@ pub fn run(meter: Meter) {
   )
 }
 
-// A try that this server's own crash cut short is made again, and isn't held against the item.
+// Saves which key the try has before that's sent, so that a repeat of the try has the same one.
 fn begin(edit tx: Tx, due: Progress, was_cut_short: Bool) -> Progress? {
-  begun = due.before_try(was_cut_short)
+  begun = Progress { ..due, key: due.key.for_try(due.last_error, was_cut_short) }
   if begun != due { tx.save(access.items(), due, begun) }
   begun
+}
+
+data Outcome { key_number: Int, answer: Answer }
+
+fn ask(meter: Meter, begun: Progress, job_key: Str) -> Outcome {
+  answer = meter.measure(begun.reference, begun.key.header(job_key, begun.reference))
+  Outcome { key_number: begun.key.number, answer }
 }
 
 fn save(edit tx: Tx, found: Progress?, outcome: Outcome) {
@@ -81,7 +85,7 @@ fn save(edit tx: Tx, found: Progress?, outcome: Outcome) {
   // It's saved unless the item has left the queue or has another key, and then nothing is written.
   claim if found is some(now)
       and now.item.status is :queued | :retrying
-      and now.key_number == outcome.key_number {
+      and now.key.number == outcome.key_number {
     fails or Tx.save called
   } else {
     Tx.save never called and update_open_rulings never called

@@ -3,7 +3,7 @@ import json { Json }
 import settings
 import web
 import ./loudness { Reading }
-import ./recheck { Failure }
+import ./meter_failure { Failure }
 
 // `slots` is how many measurements this copy of the server asks for at once.
 pub data Meter { api: web.Client, timeout: Duration, slots: Int }

@@ -1,11 +1,11 @@
 // The rules for an item: its verdict, and what a change of spec, a withdrawal or a measurement does
 // to it. Nothing here reaches the database.
-import codec
 import json { Json }
-import sha256
 import sql { Row }
 import time { Date }
 import ./loudness { Limits, Reading }
+import ./meter_failure { Failure }
+import ./meter_key { Key }
 
 // ## Verdicts
 
@@ -128,53 +128,21 @@ claim every failures: Int {
   }
 }
 
-// Why a try failed.
-pub type Failure = bad_status(Int) | bad_reading | wrong_reference | no_answer(cause: Text)
-
-// `before_try` and the rule `key_follows_tries` (src/row_rules.stet) go by the words "no answer".
-fn Failure.reason(self) -> Text {
-  match self {
-    :bad_status(status) => "the meter answered {status}"
-    :bad_reading => "the meter's answer isn't a valid reading"
-    :wrong_reference => "the meter's answer isn't a valid reading: the reference differs"
-    :no_answer(cause) => "no answer from the meter: {cause}"
-  }
-}
-
-// An item, with how its measurement is going. `due_at` is the time of its next try, and
-// `key_number` counts its idempotency keys at the meter. `old_key_number` is that of a key which an
-// older build may have sent, and which doesn't depend on the reference.
-pub data Progress {
+// An item, with how its measurement is going. `due_at` is the time of its next try.
+pub data Progress is Row {
   item: Item,
   reference: Text,
   measured_on: Date,
   failures: Size,
   last_error: Text?,
   due_at: Moment?,
-  key_number: Int,
-  old_key_number: Int?,
-}
-
-// The column keeps the name that earlier builds know it by.
-pub Progress is Row { key_number as "times_queued" }
-
-// An older build's key is only kept to ask again for an answer that never came.
-pub fn Progress.before_try(self, was_cut_short: Bool) -> Progress {
-  is_repeat = was_cut_short or @last_error is some(error) and error.starts_with("no answer")
-  Progress { ..self, old_key_number: if is_repeat { @old_key_number } else { none } }
-}
-
-// The key that the meter is sent. `job_key` is made from the item's id and `key_number`, and after
-// a restore from a backup another program can have both.
-pub fn Progress.key(self, job_key: Str) -> Text {
-  if @old_key_number == @key_number { return job_key }
-  codec.hex(sha256.sha256("{job_key} {@reference}")[..16])
+  key: Key,
 }
 
 // Whether an answer to this key is still wanted. It isn't if a withdrawal has cancelled that
 // measurement: the item has then left the queue, or come back with a new key.
 pub fn Progress.awaits(self, key_number: Int) -> Bool {
-  @item.status is :queued | :retrying and @key_number == key_number
+  @item.status is :queued | :retrying and @key.number == key_number
 }
 
 pub fn Progress.after_reading(self, reading: Reading, now: Moment) -> Progress {
@@ -206,7 +174,7 @@ pub fn Progress.after_failure(self, failure: Failure, now: Moment) -> Progress {
   claim result.last_error is some(error) and error == failure.reason()
 
   // The meter may repeat its answer to a key, and may have finished work that it didn't answer.
-  claim result.key_number == @key_number + if failure is :no_answer(_) { 0 } else { 1 }
+  claim result.key.number == @key.number + if failure is :no_answer(_) { 0 } else { 1 }
 
   // No spec, however lenient, calls it compliant.
   claim every limits: Limits { result.item.verdict(limits) is :failed | :given_up }
@@ -214,8 +182,8 @@ pub fn Progress.after_failure(self, failure: Failure, now: Moment) -> Progress {
   failures = @failures + 1
   due_at = delay_after(failures).map(delay => now + delay)
   item = Item { ..@item, status: if due_at is none { :given_up } else { :retrying } }
-  key_number = if failure is :no_answer(_) { @key_number } else { @key_number + 1 }
-  Progress { ..self, item, failures, last_error: failure.reason(), due_at, key_number }
+  key = if failure is :no_answer(_) { @key } else { @key.next() }
+  Progress { ..self, item, failures, last_error: failure.reason(), due_at, key }
 }
 
 // A change can leave alone an item whose measurement is open. The two specs then agree until a
