@@ -1,9 +1,12 @@
-// The tables. `stet test` checks every statement in the program against them.
+// The tables, and the order of all the migrations. `stet test` checks every statement in the
+// program against them.
 import server/db
 import server/db_rules
 import server/idempotency_sql
 import server/jobs_sql
 import ./access
+import ./repairs
+import ./replaced_rules
 import ./row_rules
 
 pub type Migrations {}
@@ -90,26 +93,18 @@ pub Migrations is db.Schema {
     row_rules.ruling_is_kept,
     row_rules.limits_are_final,
     row_rules.measured_from_queue,
-    row_rules.queued_once,
+    replaced_rules.queued_once,
     row_rules.define_misjudged,
     row_rules.check_new_specs,
     row_rules.check_items,
     row_rules.check_rulings,
-    row_rules.reopen_requeued,
-    row_rules.check_stored_verdicts,
+    repairs.reopen_requeued,
+    repairs.check_stored_verdicts,
     row_rules.check_carry_over,
-    // A stored token would be a second one, which changing ADMIN_TOKEN wouldn't end.
-    db.step(
-      "first_admin_stores_no_token",
-      """
-        update account set token_hash = null where id = 1;
-        alter table account
-          add constraint first_admin_stores_no_token check (id <> 1 or token_hash is null)
-        """,
-    ).ignorable(),
+    row_rules.first_admin_stores_no_token,
     db_rules.drop("queued_once"),
-    row_rules.end_answered_keys,
-    row_rules.key_follows_answers,
+    repairs.end_answered_keys,
+    replaced_rules.key_follows_answers,
     db.step(
       "create_snapshot",
       """
@@ -129,7 +124,7 @@ pub Migrations is db.Schema {
     row_rules.key_follows_tries,
     // Whether the item had been given up when it last entered the queue.
     db.step("add_was_given_up", "alter table item add was_given_up boolean not null default false"),
-    row_rules.mark_retried,
+    repairs.mark_retried,
     row_rules.retry_is_marked,
     db.step("add_restores", "alter table spec add restores bigint unique references spec"),
     // `cancelled_by` is the entry that the withdrawal made. An older build can't read this verdict.
@@ -161,32 +156,7 @@ pub Migrations is db.Schema {
         create index item_written_off on item (id) where write_off_reason is not null
         """,
     ).block_rollback(),
-    // An older build would send a try that got no answer again under another key.
-    db.step(
-      "add_old_key_number",
-      """
-        alter table item add old_key_number bigint;
-        update item set old_key_number = times_queued where due_at is not null
-        """,
-    ).block_rollback(),
-    // Only a search's sort reads these. `first_verdict` is null until the verdict changes, and
-    // `reopened_by` is the last spec that changed it from given up to pending. A snapshot's status
-    // used to say that, but not of which specs: it's those since the item was last measured.
-    db.step(
-      "add_earlier_verdicts",
-      """
-        alter table ruling add first_verdict text, add reopened_by bigint;
-        with queued as (
-          select *, max(spec_id) filter (where status = 'measured')
-            over (partition by item_id order by spec_id) as opened_by
-          from snapshot),
-        reopened as (
-          select item_id, coalesce(opened_by, min(spec_id) - 1) as first_id, max(spec_id) as last_id
-          from queued where status = 'given_up' group by item_id, opened_by)
-        update ruling set reopened_by = last_id from reopened
-        where ruling.item_id = reopened.item_id and first_id <= spec_id and spec_id < last_id;
-        alter table snapshot drop status
-        """,
-    ).block_rollback(),
+    repairs.add_old_key_number,
+    repairs.add_earlier_verdicts,
   ]
 }

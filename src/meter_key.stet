@@ -37,7 +37,7 @@ pub fn Key.header(self, job_key: Str, reference: Str) -> Text {
 // ## An older build's keys
 //
 // Older builds sent `job_key` as it is, and a try that one of them left unanswered has to be made
-// again with that key. So the migration `add_old_key_number` noted the number of every key in
+// again with that key. So `repairs.add_old_key_number` noted the number of every key that was in
 // the queue at the upgrade, whether or not it had been sent.
 
 fn Key.is_old(self) -> Bool { @old_number == @number }

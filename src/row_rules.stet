@@ -1,7 +1,13 @@
-// Rules about the saved rows. Postgres checks them before each commit, whichever route, job or
-// program wrote. No request should be able to break one, so that fails with 500.
+// The rules about saved rows that are in force today. Postgres checks them before each commit,
+// whichever route, job or program wrote. No request should be able to break one, so that fails with
+// 500.
 //
-// Each is a migration, listed in src/database.stet. To change one, add a step that replaces it.
+// Each is a migration, listed in src/database.stet, so its text never changes. To change a rule,
+// add a step. If that drops the old one, move the old one to src/replaced_rules.stet. If it only
+// alters a part, say so at both.
+//
+// The simplest rules are constraints of the tables in src/database.stet, and aren't repeated here.
+// Those include `due_while_queued`, `cancelled_by_an_entry` and `written_off_is_given_up`.
 import server/db
 import server/db_rules
 
@@ -37,16 +43,6 @@ pub const measured_from_queue = db_rules.on_update(
     """,
 )
 
-// `key_follows_answers` has replaced this.
-pub const queued_once = db_rules.on_update(
-  "queued_once",
-  "item",
-  """
-    new.times_queued = old.times_queued
-      + case when old.due_at is null and new.due_at is not null then 1 else 0 end
-    """,
-)
-
 // ## A verdict fits its item
 //
 // `db_rules.always` could say this, but it checks row by row, which nearly doubles the time of a
@@ -56,6 +52,9 @@ pub const queued_once = db_rules.on_update(
 // `fitting_verdict` says what `Item.verdict` does, in its own words, so that each checks the other.
 // An item is `misjudged` unless it has that under the spec in force, and under any that's waiting.
 // `require_rule` fails with db_rules' code, so that the log names the rule.
+//
+// `check_withdrawals` later replaces the view `misjudged`, so that a cancelled verdict doesn't
+// count as waiting.
 pub const define_misjudged = db.step(
   "define_misjudged",
   """
@@ -132,6 +131,8 @@ pub const check_items = db.step(
 
 // A verdict that's rewritten has to fit, even under an old spec. It's checked with its item locked,
 // as the item's own writes are, so that two transactions can't each miss what the other wrote.
+//
+// `check_withdrawals` later replaces the trigger, so that it skips what a withdrawal is cancelling.
 pub const check_rulings = db.step(
   "check_rulings",
   """
@@ -150,23 +151,11 @@ pub const check_rulings = db.step(
     """,
 )
 
-// A change of spec used to leave an item given up under earlier specs when it queued it again.
-pub const reopen_requeued = db.step(
-  "reopen_requeued",
-  """
-    update ruling set verdict = 'pending'
-    where verdict = 'given_up' and item_id in (select id from item where status = 'queued')
-    """,
-)
-
-pub const check_stored_verdicts = db.step(
-  "check_stored_verdicts",
-  "select require_rule('verdict_fits_item', (select count(*) from misjudged) = 0)",
-)
-
 // ## A change of spec
 
 // What it requeues is in the queue, and the rest have the verdicts that they had.
+//
+// `check_withdrawals` later replaces the trigger, so that it skips an entry that restores a spec.
 pub const check_carry_over = db.step(
   "check_carry_over",
   """
@@ -189,29 +178,7 @@ pub const check_carry_over = db.step(
 
 // ## The meter's keys
 
-// An item used to keep its key after a bad answer. One that was too large, or a bad status that
-// broke off, was recorded as "no answer from the meter: responded with …".
-pub const end_answered_keys = db.step(
-  "end_answered_keys",
-  """
-    update item set times_queued = times_queued + 1
-    where last_error ~ '^the meter|responded with ([^2]|.* over the call)'
-    """,
-)
-
-// `key_follows_tries` has replaced this.
-pub const key_follows_answers = db_rules.on_update(
-  "key_follows_answers",
-  "item",
-  """
-    new.times_queued = old.times_queued + case
-      when old.status = 'measured' and new.status <> 'measured' then 1
-      when new.failures > old.failures and new.last_error not like 'no answer%' then 1
-      else 0 end
-    """,
-)
-
-// `times_queued` is in the meter's idempotency key. If it moved early, the program would be
+// `times_queued` is the key's number (src/meter_key.stet). If it moved early, the program would be
 // measured twice. If it didn't move, the meter could repeat its last answer, or hang on it again.
 pub const key_follows_tries = db_rules.on_update(
   "key_follows_tries",
@@ -226,19 +193,6 @@ pub const key_follows_tries = db_rules.on_update(
 )
 
 // ## Measurements that have failed
-
-// A retry used to leave no mark. But until a try fails, an item is due at the very moment that the
-// spec which queued it was entered, and that's the first of the specs that wait for it. So one
-// that's pending and due at another time has been queued again.
-pub const mark_retried = db.step(
-  "mark_retried",
-  """
-    update item set was_given_up = true
-    where status = 'queued' and due_at is distinct from (
-      select entered_at from ruling join spec on spec.id = spec_id
-      where item_id = item.id and verdict = 'pending' order by spec_id limit 1)
-    """,
-)
 
 // A retry clears an item's failures, so only this tells it from a measurement that has had none.
 pub const retry_is_marked = db_rules.on_update(
@@ -265,6 +219,8 @@ pub const cancelled_is_final = db_rules.on_update(
 // A withdrawal puts its new entry's id in a setting. What it cancels is then checked all together,
 // and this check takes the place of `verdict_is_carried_over`. A verdict that's cancelled by
 // anything else doesn't fit its item.
+//
+// This alters three earlier steps: `define_misjudged`, `check_rulings` and `check_carry_over`.
 pub const check_withdrawals = db.step(
   "check_withdrawals",
   """
@@ -342,3 +298,16 @@ pub const limit_withdrawals = db.step(
       execute function refuse()
     """,
 )
+
+// ## Accounts
+
+// A stored token would be a second one, which changing ADMIN_TOKEN wouldn't end. This step also
+// ends any that an older build stored.
+pub const first_admin_stores_no_token = db.step(
+  "first_admin_stores_no_token",
+  """
+    update account set token_hash = null where id = 1;
+    alter table account
+      add constraint first_admin_stores_no_token check (id <> 1 or token_hash is null)
+    """,
+).ignorable()
