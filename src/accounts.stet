@@ -9,6 +9,7 @@ import server/row
 import server/verbs { Verbs }
 import ./access { Admin, Role }
 import ./changeover
+import ./unread_input { Takes }
 
 pub fn add_routes(edit router: http.Router<Text>) {
   router.with(http.Options { time_limit: changeover.time_limit }, group => {
@@ -18,6 +19,8 @@ pub fn add_routes(edit router: http.Router<Text>) {
     group.change("POST /accounts/:id/token", replace_token, key: :ignored)
   })
 }
+
+pub const inputs: List<Takes> = [Takes { route: "POST /accounts", body: true }]
 
 type Name = Text where 1 <= it.char_count() <= 100
 

@@ -11,6 +11,7 @@ import server/verbs { Verbs }
 import ./access { Engineer, Staff }
 import ./changeover
 import ./measuring
+import ./unread_input { Takes, page_parameters }
 
 pub fn add_routes(edit router: http.Router<Text>) {
   router.read("GET /given-up", report)
@@ -23,6 +24,12 @@ pub fn add_routes(edit router: http.Router<Text>) {
     group.change("POST /given-up/:id/write-off", write_off)
   })
 }
+
+pub const inputs: List<Takes> = [
+  Takes { route: "GET /given-up", parameters: page_parameters },
+  Takes { route: "GET /written-off", parameters: page_parameters },
+  Takes { route: "POST /given-up/:id/write-off", body: true },
+]
 
 fn given_up() -> sql.Writable<access.Items, sql.Everyone> {
   access.items().where("status = 'given_up'")

@@ -11,11 +11,14 @@ import ./changeover
 import ./loudness { Reading }
 import ./recheck { Item, Ruling, Spec }
 import ./specs
+import ./unread_input { Takes }
 
 pub fn add_routes(edit router: http.Router<Text>) {
   options = http.Options { time_limit: changeover.time_limit, max_body: 10 << 20, cpu: 2s }
   router.with(options, group => group.change("POST /items", add_items))
 }
+
+pub const inputs: List<Takes> = [Takes { route: "POST /items", body: true }]
 
 type Reference = Text where 1 <= it.char_count() <= 200
 type Title = Text where 1 <= it.char_count() <= 500

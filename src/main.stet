@@ -10,17 +10,17 @@ import server/db { Db, Tx }
 import server/http
 import ./access { Role }
 import ./accounts
+import ./changeover
 import ./database
 import ./given_up
 import ./items
 import ./measuring
 import ./meter { Meter }
-import ./parameters
 import ./preview
 import ./refusals
 import ./search
 import ./specs
-import ./changeover
+import ./unread_input { RefuseUnreadInput, Takes }
 
 // Only these write to the tables. Each handler among them takes an Admin or an Engineer.
 claim never uses Db.write except [
@@ -61,6 +61,9 @@ fn add_routes(edit router: http.Router<Text>, meter: Meter) {
   router.health("/healthz", () => true)
 }
 
+const inputs: List<Takes> =
+  accounts.inputs + given_up.inputs + items.inputs + preview.inputs + search.inputs + specs.inputs
+
 fn open_database() -> db.Database {
   // A change of spec reads every item, so if it were serializable, any measurement that was saved
   // meanwhile could restart it. It locks the archive instead (`changeover.lock_archive`).
@@ -98,7 +101,7 @@ fn main() {
           request => access.sign_in(request, admin_token),
           refusals.respond,
           router => add_routes(edit router, the_meter),
-          order: parameters.RefuseUnknown {},
+          order: RefuseUnreadInput { routes: inputs },
         )
       }
     }

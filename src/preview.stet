@@ -10,12 +10,15 @@ import ./changeover
 import ./loudness { Limits }
 import ./recheck { Item, Spec }
 import ./specs { NewSpec }
+import ./unread_input { Takes }
 
 pub fn add_routes(edit router: http.Router<Text>) {
   // This reads the whole archive, and may wait for a connection that another preview has.
   options = http.Options { time_limit: changeover.time_limit, cpu: 60s, cancel_on_disconnect: true }
   router.with(options, group => group.write("POST /specs/preview", preview))
 }
+
+pub const inputs: List<Takes> = [Takes { route: "POST /specs/preview", body: true }]
 
 pub data Preview is Json {
   requeued: Int = 0,

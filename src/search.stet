@@ -11,9 +11,14 @@ import ./recheck { Verdict }
 import ./search_pages { Found, Place }
 import ./spec_mentions
 import ./steady_order
+import ./unread_input { Takes, page_parameters }
 
 // It opens no transaction, since writes that wait for a change of spec can use all of those up.
 pub fn add_routes(edit router: http.Router<Text>) { router.read("GET /items", search) }
+
+pub const inputs: List<Takes> = [
+  Takes { route: "GET /items", parameters: page_parameters + ["filter", "sort"] },
+]
 
 data Search is http.Query { filter: Text = "", sort: Text = "" }
 

@@ -15,6 +15,7 @@ import ./access { Engineer, Specs, Staff }
 import ./changeover
 import ./loudness { Limits }
 import ./recheck { Spec, Verdict }
+import ./unread_input { Takes, page_parameters }
 
 pub fn add_routes(edit router: http.Router<Text>) {
   router.read("GET /specs", list_specs)
@@ -26,6 +27,11 @@ pub fn add_routes(edit router: http.Router<Text>) {
     group.change("POST /specs/:id/withdraw", withdraw_spec)
   })
 }
+
+pub const inputs: List<Takes> = [
+  Takes { route: "GET /specs", parameters: page_parameters },
+  Takes { route: "POST /specs", body: true },
+]
 
 pub fn in_force() -> sql.Statement<Spec> {
   "select * from {access.specs()} order by id desc limit 1"
