@@ -64,12 +64,6 @@ fn add_routes(edit router: http.Router<Text>, meter: Meter) {
 const inputs: List<Takes> =
   accounts.inputs + given_up.inputs + items.inputs + preview.inputs + search.inputs + specs.inputs
 
-fn open_database() -> db.Database {
-  // A change of spec reads every item, so if it were serializable, any measurement that was saved
-  // meanwhile could restart it. It locks the archive instead (`changeover.lock_archive`).
-  db.open_from_settings(db.all_read_committed(), plain: db.plain_of<database.Migrations>)
-}
-
 // HOSTS lists the names that the server answers to, and DATABASE_URL names the database.
 fn main() {
   system.private_file_modes()  // so that this machine's other users can't read what it saves
@@ -86,24 +80,26 @@ fn main() {
   // Check the settings first, since a migration can't be undone.
   http_config.validate(host)
 
-  var opened = open_database()
-  opened.migrate<database.Migrations>()
+  // A change of spec reads every item, so if it were serializable, any measurement that was saved
+  // meanwhile could restart it. It locks the archive instead (`changeover.lock_archive`).
+  var postgres =
+    db.open_from_settings(db.all_read_committed(), plain: db.plain_of<database.Migrations>)
+  postgres.migrate<database.Migrations>()
 
-  // Previews have a pool to themselves, since writes that wait for a change of spec can take all of
-  // the connections that a long read may use. The inner pool is for everything else.
-  with Db = open_database() {
-    with preview.Previews = preview.FromArchive {} {
-      with db.Pool = db.new_pool(), Db = opened {
-        http.serve(
-          host,
-          port,
-          http_config,
-          request => access.sign_in(request, admin_token),
-          refusals.respond,
-          router => add_routes(edit router, the_meter),
-          order: RefuseUnreadInput { routes: inputs },
-        )
-      }
+  // The first pool of connections is only for previews, since writes that wait for a change of spec
+  // can take all of those that a long read may use.
+  with db.Pool = db.new_pool(), Db = postgres, preview.Previews = preview.FromArchive {} {
+    // The second is for every other route, and for the measurements.
+    with db.Pool = db.new_pool(), Db = postgres {
+      http.serve(
+        host,
+        port,
+        http_config,
+        request => access.sign_in(request, admin_token),
+        refusals.respond,
+        router => add_routes(edit router, the_meter),
+        order: RefuseUnreadInput { routes: inputs },
+      )
     }
   }
 }

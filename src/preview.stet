@@ -35,7 +35,8 @@ fn preview(_: Engineer, new: NewSpec) -> Preview {
   }
 }
 
-// This is a port so that main can give its provider other connections than the routes have.
+// This is a port so that previews can have their own pool of connections. A provider uses the pool
+// that's beside it in main's `with`, and not the one that its caller has.
 pub port Previews {
   of(limits: Limits) within forever -> ok(Preview) | failed(error.Error)
 }
