@@ -27,12 +27,12 @@ pub fn compare_archive(edit tx: Tx, before: Limits, after: Spec) -> Int {
     )
 
     last_id = items.last()?.id else break
-    carried = items.map(item => item.carry_over(before, after))
-    _ = tx.insert_all(access.rulings(), carried.map(each => each.ruling))
-    to_queue = carried.filter(each => each.needs_queuing).map(each => each.ruling.item_id)
+    carried = items.map(item => item.carry_over(before, after.limits))
+    _ = tx.insert_all(access.rulings(), carried.map(each => each.ruling_under(after.id)))
+    to_queue = carried.filter(each => each.needs_queuing).map(each => each.item_id)
     steady_order.take_snapshots(edit tx, after.id, to_queue)
     measuring.queue(edit tx, to_queue, after.id)
-    requeued += carried.count(each => each.ruling.was_requeued)
+    requeued += carried.count(each => each.was_requeued)
   }
 
   update_statistics(edit tx)

@@ -8,7 +8,7 @@ import server/verbs { Verbs }
 import ./access { Engineer }
 import ./changeover
 import ./loudness { Limits }
-import ./recheck { Item, Spec }
+import ./recheck { Item }
 import ./specs { NewSpec }
 import ./unread_input { Takes }
 
@@ -56,16 +56,15 @@ fn add_up(limits: Limits) -> Preview {
   // One statement sees the spec and the items at one moment, and needs no lock.
   archive: sql.Statement<Stored> = """
     select item.*, target, tolerance, peak_ceiling
-    from {access.items()}, (select * from {access.specs()} order by id desc limit 1) in_force
+    from {access.items()}, {specs.row_in_force()} in_force
     """
 
-  proposed = Spec { id: 0, limits }  // No spec has this id.
   var totals = Preview { verdicts: specs.no_verdicts() }
   db.each_batch(archive, batch => {
     for stored in batch {
-      carried = stored.item.carry_over(stored.in_force, proposed)
-      totals.verdicts.increment(carried.ruling.verdict.name)
-      if carried.ruling.was_requeued { totals.requeued += 1 }
+      carried = stored.item.carry_over(stored.in_force, limits)
+      totals.verdicts.increment(carried.verdict.name)
+      if carried.was_requeued { totals.requeued += 1 }
       if carried.needs_queuing { totals.new_measurements += 1 }
       if limits.accepts(stored.item.reading) { totals.would_pass += 1 }
     }

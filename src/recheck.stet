@@ -45,27 +45,31 @@ pub data Ruling is Row { item_id: Int, spec_id: Int, verdict: Verdict, was_reque
 
 // `needs_queuing` is false of a requeued item that's in the queue already. A reading doesn't depend
 // on the spec, so one measurement serves both changes.
-pub data Carried { ruling: Ruling, needs_queuing: Bool }
+pub data Carried { item_id: Int, verdict: Verdict, was_requeued: Bool, needs_queuing: Bool }
 
-pub fn Item.carry_over(self, before: Limits, after: Spec) -> Carried {
-  claim result.ruling.item_id == @id and result.ruling.spec_id == after.id
-  claim result.ruling.was_requeued == loudness.could_differ(@reading, before, after.limits)
-  claim result.ruling.was_requeued or result.ruling.verdict == @verdict(before)
-  claim if result.ruling.was_requeued { result.ruling.verdict is :pending | :failed }
-  claim if @status != :measured { result.ruling.verdict != :compliant }
+pub fn Item.carry_over(self, before: Limits, after: Limits) -> Carried {
+  claim result.item_id == @id
+  claim result.was_requeued == loudness.could_differ(@reading, before, after)
+  claim result.was_requeued or result.verdict == @verdict(before)
+  claim if result.was_requeued { result.verdict is :pending | :failed }
+  claim if @status != :measured { result.verdict != :compliant }
 
   // Whatever is requeued ends up in the queue, once, and nothing else is put there.
   claim result.needs_queuing
-    == (result.ruling.was_requeued and @status != :queued and @status != :retrying)
+    == (result.was_requeued and @status != :queued and @status != :retrying)
 
-  was_requeued = @reading.needs_recheck(before, after.limits)
+  was_requeued = @reading.needs_recheck(before, after)
   needs_queuing = was_requeued and @status is :measured | :given_up
   next = Item { ..self, status: if needs_queuing { :queued } else { @status } }
-  verdict = next.verdict(after.limits)
-  Carried {
-    ruling: Ruling { item_id: @id, spec_id: after.id, verdict, was_requeued },
-    needs_queuing,
-  }
+  Carried { item_id: @id, verdict: next.verdict(after), was_requeued, needs_queuing }
+}
+
+// What's saved once the new limits have been entered as a spec.
+pub fn Carried.ruling_under(self, spec_id: Int) -> Ruling {
+  claim result.item_id == @item_id and result.spec_id == spec_id
+  claim result.verdict == @verdict and result.was_requeued == @was_requeued
+
+  Ruling { item_id: @item_id, spec_id, verdict: @verdict, was_requeued: @was_requeued }
 }
 
 // ## A withdrawal
@@ -189,20 +193,19 @@ pub fn Progress.after_failure(self, failure: Failure, now: Moment) -> Progress {
 // A change can leave alone an item whose measurement is open. The two specs then agree until a
 // reading comes, and on any that's within the stored one's uncertainty. One that's beyond it may
 // pass just one of them, and is trusted over the stored one.
-pub proof fn specs_agree_later(open: Progress, before: Limits, after: Spec, now: Moment) {
-  require not open.item.carry_over(before, after).ruling.was_requeued
+pub proof fn specs_agree_later(open: Progress, before: Limits, after: Limits, now: Moment) {
+  require not open.item.carry_over(before, after).was_requeued
 
   claim every status: Status {
     if status != :measured {
-      Item { ..open.item, status }.verdict(before)
-        == Item { ..open.item, status }.verdict(after.limits)
+      Item { ..open.item, status }.verdict(before) == Item { ..open.item, status }.verdict(after)
     }
   }
 
   claim every later: Reading {
     if loudness.could_be(open.item.reading, later.loudness.units, later.true_peak.units) {
       open.after_reading(later, now).item.verdict(before)
-        == open.after_reading(later, now).item.verdict(after.limits)
+        == open.after_reading(later, now).item.verdict(after)
     }
   }
 }

@@ -33,7 +33,10 @@ pub const inputs: List<Takes> = [
   Takes { route: "POST /specs", body: true },
 ]
 
-pub fn in_force() -> sql.Statement<Spec> {
+pub fn in_force() -> sql.Statement<Spec> { "select * from {row_in_force()} in_force" }
+
+// The same, for a statement to join with. It has no row until a spec is entered.
+pub fn row_in_force() -> sql.Rows<Spec> {
   "select * from {access.specs()} order by id desc limit 1"
 }
 
