@@ -1,4 +1,4 @@
-// What every test in src/scenes/ runs on: the real server beside an empty database and a fake
+// What the tests in src/scenes/ run on: the real server beside an empty database and a fake
 // meter, on a simulated network and clock. A file gets these providers by saying `with main`.
 import keys { FakeKeys }
 import sql

@@ -29,7 +29,7 @@ test "a batch is refused whole if it repeats a reference, or isn't an engineer's
   })
 }
 
-test "a batch is refused whole if it has too many items, or a reference or a title that's too long" {
+test "a batch is refused whole if it has too many items, or too long a reference or title" {
   with_server(() => {
     _ = enter_spec("-23", name: "R 128")
     for (too_long, field) in [
